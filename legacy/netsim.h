@@ -1,0 +1,83 @@
+/* netsim: switches and cables that run a simplified spanning tree protocol, a second at a time. */
+#ifndef NETSIM_H
+#define NETSIM_H
+
+#include <stddef.h>
+#include <stdint.h>
+
+#define MIN_MAX_AGE   20 /* seconds before a hello is too old, in a small network */
+#define FORWARD_DELAY 15 /* seconds that a port listens, and then again learns */
+
+enum port_role { ROLE_ROOT, ROLE_DESIGNATED, ROLE_BLOCKED, ROLE_DOWN };
+enum port_state { STATE_BLOCKING, STATE_LISTENING, STATE_LEARNING, STATE_FORWARDING };
+
+struct hello {
+    int64_t root, cost, sender, sender_port;
+};
+
+/* A place for one hello. Its age is the seconds since its root sent it. */
+struct slot {
+    int is_full;
+    struct hello hello;
+    int64_t age;
+};
+
+struct port {
+    int64_t number, cable_cost;
+    struct bridge *owner;
+    struct port *far; /* the other end of the cable */
+    int is_up;
+    struct slot heard, sent;
+    enum port_role role;
+    enum port_state state;
+    int timer; /* seconds left of listening or learning */
+};
+
+/* A switch, by its older name, since C has taken the word. */
+struct bridge {
+    int64_t id, root, cost;
+    struct port *ports; /* in order of number */
+    size_t port_count;
+    int has_news; /* whether its ports have changed since it last decided */
+};
+
+struct sim {
+    struct bridge *bridges; /* in order of id */
+    size_t bridge_count;
+    int64_t max_age;
+};
+
+struct cable_end {
+    int64_t bridge, port;
+};
+
+struct cable {
+    struct cable_end a, b;
+    int64_t cost;
+};
+
+/* netsim.c */
+
+/* Returns NULL if an id or a port is used twice, or a cable ends at no switch. */
+struct sim *sim_create(const int64_t *ids, size_t id_count,
+                       const struct cable *cables, size_t cable_count);
+void sim_destroy(struct sim *sim);
+void *sim_calloc(size_t count, size_t size); /* aborts if memory runs out */
+
+/* These return NULL if there's no such thing. */
+struct bridge *sim_find_bridge(const struct sim *sim, int64_t id);
+struct port *sim_find_port(const struct sim *sim, struct cable_end end);
+
+/* Runs the clock until a second passes in which nothing changes, after which nothing ever would.
+ * Returns the seconds before that one, or -1 if it didn't come within max_seconds. */
+int64_t sim_run(struct sim *sim, int64_t max_seconds);
+
+/* Returns a number of seconds within which a working protocol is sure to settle. */
+int64_t sim_settling_limit(const struct sim *sim);
+
+/* stp.c */
+
+/* Sets the switch's root and cost, and the role of each of its ports. */
+void stp_decide(struct bridge *bridge);
+
+#endif

@@ -1,0 +1,32 @@
+// Ways to write down networks in tests.
+import ./election { CableCost, PortNumber, SwitchId }
+import ./network { Cable, End, Network, Wiring }
+
+pub fn end(switch_id: SwitchId, port: PortNumber) -> End { End { switch_id, port } }
+pub fn cable(a: End, b: End, cost: CableCost = 1) -> Cable { Cable { a, b, cost } }
+
+// Switches 1 to `count`. Each one's port 2 goes to the next one's port 1.
+pub fn chain(count: Size) -> Wiring {
+  Wiring {
+    switches: List.filled_by(count, at => at + 1),
+    cables: List.filled_by(count - 1, at => cable(end(at + 1, 2), end(at + 2, 1))),
+  }
+}
+
+pub fn ring(count: Size) -> Wiring {
+  var wiring = chain(count)
+  wiring.cables.push(cable(end(count, 2), end(1, 1)))
+  wiring
+}
+
+// Returns the ports that don't forward, as in "3:1 4:2".
+pub fn idle_ports(network: Network) -> Text {
+  var names = List<Text>()
+  for switch in network.switches {
+    for port in switch.ports {
+      if port.state != :forwarding { names.push("{switch.id}:{port.view.number}") }
+    }
+  }
+
+  names.join(" ")
+}

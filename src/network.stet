@@ -1,0 +1,19 @@
+// How a network is wired, and what its switches and ports are doing at one moment.
+import ./election { CableCost, PathCost, PortNumber, PortView, Role, SwitchId }
+
+// A port as people name it. 3:1 is port 1 of switch 3.
+pub data End { switch_id: SwitchId, port: PortNumber }
+pub data Cable { a: End, b: End, cost: CableCost }
+pub data Wiring { switches: List<SwitchId>, cables: List<Cable> }
+
+// A port by its positions in a Network's lists.
+pub data Place { switch_at: Size, port_at: Size }
+
+pub type State = blocking | listening | learning | forwarding
+
+// `far` is the other end of the port's cable.
+pub data Port { view: PortView, far: Place, role: Role, state: State }
+
+// The ports are in order of their numbers, and the switches in order of their identifiers.
+pub data Switch { id: SwitchId, root: SwitchId, cost: PathCost, ports: List<Port> }
+pub data Network { switches: List<Switch> }

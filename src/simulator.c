@@ -1,0 +1,75 @@
+// The C side of simulator.stet, which only converts between Stet's types and those of legacy/.
+// files: legacy
+// cc: -Ilegacy legacy/netsim.c legacy/stp.c
+#include <stdlib.h>
+#include "netsim.h"
+#include "stet.h"
+
+// Each pair of enums is converted by a cast.
+_Static_assert(Role_root == (int)ROLE_ROOT && Role_designated == (int)ROLE_DESIGNATED &&
+               Role_blocked == (int)ROLE_BLOCKED && Role_down == (int)ROLE_DOWN, "roles differ");
+_Static_assert(State_blocking == (int)STATE_BLOCKING && State_listening == (int)STATE_LISTENING &&
+               State_learning == (int)STATE_LEARNING && State_forwarding == (int)STATE_FORWARDING,
+               "states differ");
+
+static struct sim *sim_of(Simulator *self) { return (struct sim *)self; }
+
+static void simulator_free_Simulator(Simulator *self) { sim_destroy(sim_of(self)); }
+
+static struct cable_end cable_end_of(End end) { return (struct cable_end){end.switch_id, end.port}; }
+
+static StetOutcome simulator_Simulator_power_on(Wiring wiring, StetOutcome ok(Simulator *result)) {
+  struct cable *cables = sim_calloc(wiring.cables.size, sizeof *cables);
+  for (size_t i = 0; i < wiring.cables.size; i++) {
+    Cable cable = wiring.cables.data[i];
+    cables[i] = (struct cable){cable_end_of(cable.a), cable_end_of(cable.b), cable.cost};
+  }
+
+  struct sim *sim = sim_create(wiring.switches.data, wiring.switches.size, cables, wiring.cables.size);
+  free(cables);
+  return sim ? ok((Simulator *)sim) : stet_fail("the wiring is impossible");
+}
+
+static IntOrNone simulator_Simulator_run(Simulator *self, int64_t max_seconds) {
+  int64_t seconds = sim_run(sim_of(self), max_seconds);
+  return (IntOrNone){.is_some = seconds >= 0, .value = seconds};
+}
+
+static int64_t simulator_Simulator_settling_limit(Simulator *self) {
+  return sim_settling_limit(sim_of(self));
+}
+
+static PortView view_of(const struct port *port) {
+  struct hello hello = port->heard.hello;
+  return (PortView){
+    .number = port->number,
+    .cable_cost = port->cable_cost,
+    .is_up = port->is_up,
+    .heard = {
+      .is_some = port->heard.is_full,
+      .value = {.root = hello.root, .cost = hello.cost, .sender = hello.sender, .sender_port = hello.sender_port},
+    },
+  };
+}
+
+static Switch switch_of(const struct sim *sim, const struct bridge *bridge) {
+  Switch result = {.id = bridge->id, .root = bridge->root, .cost = bridge->cost};
+  for (size_t i = 0; i < bridge->port_count; i++) {
+    const struct port *port = &bridge->ports[i], *far = port->far;
+    stet_push(&result.ports, (Port){
+      .view = view_of(port),
+      .far = {.switch_at = far->owner - sim->bridges, .port_at = far - far->owner->ports},
+      .role = (Role)port->role,
+      .state = (State)port->state,
+    });
+  }
+
+  return result;
+}
+
+static Network simulator_Simulator_snapshot(Simulator *self) {
+  const struct sim *sim = sim_of(self);
+  Network network = {0};
+  for (size_t i = 0; i < sim->bridge_count; i++) stet_push(&network.switches, switch_of(sim, &sim->bridges[i]));
+  return network;
+}

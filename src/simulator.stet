@@ -1,0 +1,19 @@
+// The old C simulator in legacy/, which has the cables and the clock. simulator.c answers the port.
+import glue
+import ./network { Network, Wiring }
+
+pub foreign type Simulator
+
+pub port Simulators {
+  // Fails if a switch or a port is used twice, or a cable ends at no switch.
+  Simulator.power_on(wiring: Wiring) -> Simulator fails glue.LibraryError
+
+  // Runs until the network has settled, and returns how many seconds that took. Returns none if
+  // it's still changing after `max_seconds`.
+  Simulator.run(edit self, max_seconds: Size) -> Size?
+
+  // Returns the seconds within which a working protocol is sure to settle.
+  Simulator.settling_limit(self) readonly -> Size
+
+  Simulator.snapshot(self) readonly -> Network
+}
