@@ -226,3 +226,32 @@ int64_t sim_settling_limit(const struct sim *sim)
 {
     return 2 * (3 * sim->max_age + 2 * FORWARD_DELAY);
 }
+
+static void reset_port(struct port *p, int is_up)
+{
+    p->is_up = is_up;
+    p->heard.is_full = p->sent.is_full = 0;
+    p->role = is_up ? ROLE_DESIGNATED : ROLE_DOWN;
+    set_state(p, STATE_BLOCKING);
+    p->owner->has_news = 1;
+}
+
+void sim_set_cable(struct port *port, int is_up)
+{
+    if (port->is_up == is_up)
+        return;
+    reset_port(port, is_up);
+    reset_port(port->far, is_up);
+}
+
+void sim_restart(struct bridge *bridge)
+{
+    struct port *p;
+
+    bridge->root = bridge->id;
+    bridge->cost = 0;
+    for (p = bridge->ports; p < bridge->ports + bridge->port_count; p++) {
+        reset_port(p, p->is_up);
+        reset_port(p->far, p->is_up);
+    }
+}

@@ -72,6 +72,12 @@ struct port *sim_find_port(const struct sim *sim, struct cable_end end);
  * Returns the seconds before that one, or -1 if it didn't come within max_seconds. */
 int64_t sim_run(struct sim *sim, int64_t max_seconds);
 
+/* Cuts or repairs a port's cable. Both ends notice at once. */
+void sim_set_cable(struct port *port, int is_up);
+
+/* The switch forgets everything, and its neighbors see its cables drop and come back. */
+void sim_restart(struct bridge *bridge);
+
 /* Returns a number of seconds within which a working protocol is sure to settle. */
 int64_t sim_settling_limit(const struct sim *sim);
 

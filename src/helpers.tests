@@ -19,6 +19,23 @@ pub fn ring(count: Size) -> Wiring {
   wiring
 }
 
+// Generated networks have few switches and costs, so that parallel cables and ties are common.
+pub type SmallId = Int where 1 <= it <= 7
+pub type Small = Int where 1 <= it <= 3
+pub data DrawnCable { from: SmallId, to: SmallId, from_rank: Small, to_rank: Small, cost: Small }
+
+// The ranks shuffle the ports' numbers, and the positions keep them apart.
+pub fn drawn_wiring(drawn: [DrawnCable]) -> Wiring {
+  var cables = List<Cable>()
+  for at, one in drawn {
+    from = end(one.from, one.from_rank * 1_000_000 + 2 * at)
+    to = end(one.to, one.to_rank * 1_000_000 + 2 * at + 1)
+    cables.push(cable(from, to, one.cost))
+  }
+
+  Wiring { switches: [4, 1, 7, 2, 6, 3, 5], cables }
+}
+
 // Returns the ports that don't forward, as in "3:1 4:2".
 pub fn idle_ports(network: Network) -> Text {
   var names = List<Text>()

@@ -39,6 +39,20 @@ static int64_t simulator_Simulator_settling_limit(Simulator *self) {
   return sim_settling_limit(sim_of(self));
 }
 
+static void simulator_Simulator_set_cable(Simulator *self, End end, bool is_up) {
+  struct port *port = sim_find_port(sim_of(self), cable_end_of(end));
+  if (!port) abort();
+  sim_set_cable(port, is_up);
+}
+
+static struct bridge *bridge_of(Simulator *self, int64_t id) {
+  struct bridge *bridge = sim_find_bridge(sim_of(self), id);
+  if (!bridge) abort();
+  return bridge;
+}
+
+static void simulator_Simulator_restart(Simulator *self, int64_t id) { sim_restart(bridge_of(self, id)); }
+
 static PortView view_of(const struct port *port) {
   struct hello hello = port->heard.hello;
   return (PortView){

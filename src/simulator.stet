@@ -1,6 +1,7 @@
 // The old C simulator in legacy/, which has the cables and the clock. simulator.c answers the port.
 import glue
-import ./network { Network, Wiring }
+import ./election { SwitchId }
+import ./network { End, Network, Wiring }
 
 pub foreign type Simulator
 
@@ -14,6 +15,10 @@ pub port Simulators {
 
   // Returns the seconds within which a working protocol is sure to settle.
   Simulator.settling_limit(self) readonly -> Size
+
+  // These panic if there's no such port or switch.
+  Simulator.set_cable(edit self, end: End, is_up: Bool)
+  Simulator.restart(edit self, id: SwitchId)
 
   Simulator.snapshot(self) readonly -> Network
 }

@@ -1,5 +1,6 @@
 // These tests call the real C code, in its sandbox.
-import ./helpers { cable, chain, end, idle_ports, ring }
+import ./helpers { DrawnCable, SmallId, cable, chain, drawn_wiring, end, idle_ports, ring }
+import ./model
 
 fn Simulator.settle(edit self) -> Size {
   @run(@settling_limit()) else panic("the network didn't settle")
@@ -59,4 +60,72 @@ test "impossible wiring is refused" {
   )
 
   expect Simulator.power_on(wiring) fails glue.LibraryError { .. }
+}
+
+test "a cut wakes the spare link, and a repair blocks it again" {
+  var simulator = settled(ring(4))
+  simulator.set_cable(end(1, 2), false)
+  _ = simulator.settle()
+  expect idle_ports(simulator.snapshot()) == "1:2 2:1"
+
+  simulator.set_cable(end(2, 1), true)
+  _ = simulator.settle()
+  expect idle_ports(simulator.snapshot()) == "3:2"
+}
+
+test "repairing a whole cable changes nothing" {
+  var simulator = settled(ring(4))
+  simulator.set_cable(end(1, 2), true)
+  expect simulator.settle() == 0
+}
+
+// In a ring of even size, the bad news would reach the far side both ways at once, and end there.
+test "a ring that loses its root believes in it until the hellos are too old" {
+  var wiring = ring(3)
+  wiring.switches.push(0)
+  wiring.cables.push(cable(end(0, 1), end(1, 3)))
+  var simulator = settled(wiring)
+  simulator.set_cable(end(0, 1), false)
+
+  _ = simulator.run(10)
+  expect simulator.snapshot().switches[1..].any(switch => switch.root == 0)
+  _ = simulator.run(10)
+  expect simulator.snapshot().switches[1..].all(switch => switch.root != 0)
+  _ = simulator.settle()
+  expect simulator.snapshot().switches.map(switch => switch.root) == [0, 1, 1, 1]
+}
+
+test "a restart stops a switch's links for a while, and leaves a cut cable cut" {
+  var simulator = settled(chain(4))
+  simulator.set_cable(end(3, 2), false)
+  simulator.restart(3)
+  expect idle_ports(simulator.snapshot()) == "2:2 3:1 3:2 4:1"
+  expect simulator.settle() == 31 and idle_ports(simulator.snapshot()) == "3:2 4:1"
+}
+
+type Upset = cut(u8) | repair(u8) | restart(SmallId) | wait(Pause) | settle
+type Pause = Int where 1 <= it <= 40
+
+test "it settles where the model does, whatever happens meanwhile" (
+  drawn: List<DrawnCable>,
+  upsets: List<Upset>,
+) {
+  wiring = drawn_wiring(drawn)
+  var simulator = Simulator.power_on(wiring), cut = Set<Int>()
+  for upset in upsets + [Upset.settle] {
+    match upset {
+      :cut(choice) | :repair(choice) => {
+        if wiring.cables.is_empty() { continue }
+        at = Int(choice) % wiring.cables.size
+        simulator.set_cable(wiring.cables[at].a, upset is :repair(_))
+        if upset is :cut(_) { cut.add(at) } else { cut.retain(other => other != at) }
+      }
+      :restart(id) => simulator.restart(id)
+      :wait(seconds) => _ = simulator.run(seconds)
+      :settle => {
+        _ = simulator.settle()
+        expect model.observed(simulator.snapshot()) == model.expected(wiring, cut)
+      }
+    }
+  }
 }
