@@ -108,6 +108,7 @@ void sim_destroy(struct sim *sim)
 {
     size_t i;
 
+    frames_forget_addresses(sim);
     for (i = 0; i < sim->bridge_count; i++)
         free(sim->bridges[i].ports);
     free(sim->bridges);
@@ -140,26 +141,30 @@ static int receive(const struct sim *sim, struct port *p)
     return p->heard.is_full && p->heard.age != before.age;
 }
 
-static void set_state(struct port *p, enum port_state state)
+/* When the tree changes, any learned address may point the wrong way. Real switches spread that news
+ * by messages, but here they all get it at once. */
+static void set_state(struct sim *sim, struct port *p, enum port_state state)
 {
+    if (p->state == STATE_FORWARDING || state == STATE_FORWARDING)
+        frames_forget_addresses(sim);
     p->state = state;
     p->timer = FORWARD_DELAY;
 }
 
 /* A port stops forwarding at once, but only starts after listening and learning. Returns whether
  * its state or its timer changed. */
-static int advance_state(struct port *p)
+static int advance_state(struct sim *sim, struct port *p)
 {
     if (p->role == ROLE_BLOCKED || p->role == ROLE_DOWN) {
         if (p->state == STATE_BLOCKING)
             return 0;
-        set_state(p, STATE_BLOCKING);
+        set_state(sim, p, STATE_BLOCKING);
     } else if (p->state == STATE_FORWARDING) {
         return 0;
     } else if (p->state == STATE_BLOCKING) {
-        set_state(p, STATE_LISTENING);
+        set_state(sim, p, STATE_LISTENING);
     } else if (--p->timer == 0) {
-        set_state(p, p->state == STATE_LISTENING ? STATE_LEARNING : STATE_FORWARDING);
+        set_state(sim, p, p->state == STATE_LISTENING ? STATE_LEARNING : STATE_FORWARDING);
     }
     return 1;
 }
@@ -204,7 +209,7 @@ static int tick(struct sim *sim)
             changed = 1;
         }
         for (i = 0; i < b->port_count; i++)
-            changed |= advance_state(&b->ports[i]);
+            changed |= advance_state(sim, &b->ports[i]);
         send_hellos(b);
     }
     return changed;
@@ -227,31 +232,32 @@ int64_t sim_settling_limit(const struct sim *sim)
     return 2 * (3 * sim->max_age + 2 * FORWARD_DELAY);
 }
 
-static void reset_port(struct port *p, int is_up)
+static void reset_port(struct sim *sim, struct port *p, int is_up)
 {
     p->is_up = is_up;
     p->heard.is_full = p->sent.is_full = 0;
     p->role = is_up ? ROLE_DESIGNATED : ROLE_DOWN;
-    set_state(p, STATE_BLOCKING);
+    set_state(sim, p, STATE_BLOCKING);
     p->owner->has_news = 1;
 }
 
-void sim_set_cable(struct port *port, int is_up)
+void sim_set_cable(struct sim *sim, struct port *port, int is_up)
 {
     if (port->is_up == is_up)
         return;
-    reset_port(port, is_up);
-    reset_port(port->far, is_up);
+    reset_port(sim, port, is_up);
+    reset_port(sim, port->far, is_up);
 }
 
-void sim_restart(struct bridge *bridge)
+void sim_restart(struct sim *sim, struct bridge *bridge)
 {
     struct port *p;
 
+    frames_forget_addresses(sim);
     bridge->root = bridge->id;
     bridge->cost = 0;
     for (p = bridge->ports; p < bridge->ports + bridge->port_count; p++) {
-        reset_port(p, p->is_up);
-        reset_port(p->far, p->is_up);
+        reset_port(sim, p, p->is_up);
+        reset_port(sim, p->far, p->is_up);
     }
 }

@@ -33,18 +33,27 @@ struct port {
     int timer; /* seconds left of listening or learning */
 };
 
+/* One computer hangs off each switch, and its address is that switch's id. */
+struct address {
+    int64_t computer;
+    struct port *port; /* where its last frame came in */
+    struct address *next;
+};
+
 /* A switch, by its older name, since C has taken the word. */
 struct bridge {
     int64_t id, root, cost;
     struct port *ports; /* in order of number */
     size_t port_count;
     int has_news; /* whether its ports have changed since it last decided */
+    struct address *addresses;
 };
 
 struct sim {
     struct bridge *bridges; /* in order of id */
     size_t bridge_count;
     int64_t max_age;
+    int has_addresses; /* whether any switch may have learned one */
 };
 
 struct cable_end {
@@ -54,6 +63,13 @@ struct cable_end {
 struct cable {
     struct cable_end a, b;
     int64_t cost;
+};
+
+/* What became of a frame. */
+struct delivery {
+    int arrived;
+    int looped;     /* whether some switch got it twice */
+    int64_t cables; /* how many times it crossed a cable */
 };
 
 /* netsim.c */
@@ -73,13 +89,19 @@ struct port *sim_find_port(const struct sim *sim, struct cable_end end);
 int64_t sim_run(struct sim *sim, int64_t max_seconds);
 
 /* Cuts or repairs a port's cable. Both ends notice at once. */
-void sim_set_cable(struct port *port, int is_up);
+void sim_set_cable(struct sim *sim, struct port *port, int is_up);
 
 /* The switch forgets everything, and its neighbors see its cables drop and come back. */
-void sim_restart(struct bridge *bridge);
+void sim_restart(struct sim *sim, struct bridge *bridge);
 
 /* Returns a number of seconds within which a working protocol is sure to settle. */
 int64_t sim_settling_limit(const struct sim *sim);
+
+/* frames.c */
+
+/* Sends one frame between two switches' computers. It takes no time. */
+struct delivery frames_send(struct sim *sim, struct bridge *from, struct bridge *to);
+void frames_forget_addresses(struct sim *sim);
 
 /* stp.c */
 

@@ -14,6 +14,20 @@ pub type State = blocking | listening | learning | forwarding
 // `far` is the other end of the port's cable.
 pub data Port { view: PortView, far: Place, role: Role, state: State }
 
+// One computer hangs off each switch, and goes by that switch's identifier. The other switches
+// learn which port its frames come in by.
+pub data Address { computer: SwitchId, port: PortNumber }
+
 // The ports are in order of their numbers, and the switches in order of their identifiers.
-pub data Switch { id: SwitchId, root: SwitchId, cost: PathCost, ports: List<Port> }
+pub data Switch {
+  id: SwitchId,
+  root: SwitchId,
+  cost: PathCost,
+  ports: List<Port>,
+  addresses: List<Address>,
+}
+
 pub data Network { switches: List<Switch> }
+
+// What became of a frame. It has looped if some switch got it twice.
+pub data Delivery { has_arrived: Bool, has_looped: Bool, cables: Size }

@@ -1,6 +1,6 @@
 // The C side of simulator.stet, which only converts between Stet's types and those of legacy/.
 // files: legacy
-// cc: -Ilegacy legacy/netsim.c legacy/stp.c
+// cc: -Ilegacy legacy/netsim.c legacy/frames.c legacy/stp.c
 #include <stdlib.h>
 #include "netsim.h"
 #include "stet.h"
@@ -42,7 +42,7 @@ static int64_t simulator_Simulator_settling_limit(Simulator *self) {
 static void simulator_Simulator_set_cable(Simulator *self, End end, bool is_up) {
   struct port *port = sim_find_port(sim_of(self), cable_end_of(end));
   if (!port) abort();
-  sim_set_cable(port, is_up);
+  sim_set_cable(sim_of(self), port, is_up);
 }
 
 static struct bridge *bridge_of(Simulator *self, int64_t id) {
@@ -51,7 +51,14 @@ static struct bridge *bridge_of(Simulator *self, int64_t id) {
   return bridge;
 }
 
-static void simulator_Simulator_restart(Simulator *self, int64_t id) { sim_restart(bridge_of(self, id)); }
+static void simulator_Simulator_restart(Simulator *self, int64_t id) {
+  sim_restart(sim_of(self), bridge_of(self, id));
+}
+
+static Delivery simulator_Simulator_send(Simulator *self, int64_t from, int64_t to) {
+  struct delivery delivery = frames_send(sim_of(self), bridge_of(self, from), bridge_of(self, to));
+  return (Delivery){.has_arrived = delivery.arrived, .has_looped = delivery.looped, .cables = delivery.cables};
+}
 
 static PortView view_of(const struct port *port) {
   struct hello hello = port->heard.hello;
@@ -76,6 +83,10 @@ static Switch switch_of(const struct sim *sim, const struct bridge *bridge) {
       .role = (Role)port->role,
       .state = (State)port->state,
     });
+  }
+
+  for (const struct address *address = bridge->addresses; address; address = address->next) {
+    stet_push(&result.addresses, (Address){.computer = address->computer, .port = address->port->number});
   }
 
   return result;

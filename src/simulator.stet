@@ -1,7 +1,7 @@
 // The old C simulator in legacy/, which has the cables and the clock. simulator.c answers the port.
 import glue
 import ./election { SwitchId }
-import ./network { End, Network, Wiring }
+import ./network { Delivery, End, Network, Wiring }
 
 pub foreign type Simulator
 
@@ -19,6 +19,7 @@ pub port Simulators {
   // These panic if there's no such port or switch.
   Simulator.set_cable(edit self, end: End, is_up: Bool)
   Simulator.restart(edit self, id: SwitchId)
+  Simulator.send(edit self, from: SwitchId, to: SwitchId) -> Delivery
 
   Simulator.snapshot(self) readonly -> Network
 }

@@ -103,7 +103,18 @@ test "a restart stops a switch's links for a while, and leaves a cut cable cut" 
   expect simulator.settle() == 31 and idle_ports(simulator.snapshot()) == "3:2 4:1"
 }
 
-type Upset = cut(u8) | repair(u8) | restart(SmallId) | wait(Pause) | settle
+// Whatever was learned before, a frame reaches just the switches that have its sender's root.
+fn expect_frames_to_arrive(edit simulator: Simulator) {
+  switches = simulator.snapshot().switches
+  for from in switches {
+    for to in switches {
+      delivery = simulator.send(from.id, to.id)
+      expect delivery.has_arrived == (from.root == to.root) and not delivery.has_looped
+    }
+  }
+}
+
+type Upset = cut(u8) | repair(u8) | restart(SmallId) | wait(Pause) | send(SmallId, SmallId) | settle
 type Pause = Int where 1 <= it <= 40
 
 test "it settles where the model does, whatever happens meanwhile" (
@@ -122,10 +133,54 @@ test "it settles where the model does, whatever happens meanwhile" (
       }
       :restart(id) => simulator.restart(id)
       :wait(seconds) => _ = simulator.run(seconds)
+      :send(from, to) => _ = simulator.send(from, to)
       :settle => {
         _ = simulator.settle()
         expect model.observed(simulator.snapshot()) == model.expected(wiring, cut)
+        expect_frames_to_arrive(edit simulator)
       }
     }
   }
+}
+
+fn arrived_over(cables: Size) -> Delivery {
+  Delivery { has_arrived: true, has_looped: false, cables }
+}
+
+test "a first frame is flooded, and the reply goes straight back" {
+  var simulator = settled(ring(4))
+  expect simulator.send(4, 2) == arrived_over(3)  // One copy is dropped at the blocked port.
+  expect simulator.send(2, 4) == arrived_over(2)
+  expect simulator.send(4, 2) == arrived_over(2)
+  expect simulator.snapshot().switches[0].addresses.map(address => (address.computer, address.port))
+    == [(4, 1), (2, 2)]
+}
+
+test "frames are lost after a cut, and then go the new way and not the learned one" {
+  var simulator = settled(ring(4))
+  _ = simulator.send(4, 2)
+  simulator.set_cable(end(1, 2), false)
+  _ = simulator.run(10)
+  expect not simulator.send(2, 4).has_arrived
+
+  _ = simulator.settle()
+  expect simulator.snapshot().switches.all(switch => switch.addresses.is_empty())
+  expect simulator.send(2, 4) == arrived_over(2)
+}
+
+test "a learning port notes an address, but passes nothing on" {
+  var simulator = settled(ring(4))
+  simulator.set_cable(end(1, 2), false)
+  _ = simulator.run(20)
+  expect not simulator.send(4, 2).has_arrived
+  expect simulator.snapshot().switches[2].addresses.map(address => address.computer) == [4]
+}
+
+test "addresses last while the tree does, and a restart clears them" {
+  var simulator = settled(ring(4))
+  _ = simulator.send(4, 2)
+  _ = simulator.settle()
+  expect simulator.snapshot().switches[0].addresses.size == 1
+  simulator.restart(1)
+  expect simulator.snapshot().switches[0].addresses.is_empty()
 }
