@@ -192,7 +192,7 @@ static void send_hellos(struct bridge *b)
 
 /* Runs one second, and returns whether anything changed. Every switch receives before any sends,
  * so their order doesn't matter. */
-static int tick(struct sim *sim)
+static int tick(struct sim *sim, decide_fn *decide, void *context)
 {
     struct bridge *b, *end = sim->bridges + sim->bridge_count;
     size_t i;
@@ -204,7 +204,10 @@ static int tick(struct sim *sim)
 
     for (b = sim->bridges; b < end; b++) {
         if (b->has_news) {
-            stp_decide(b);
+            if (b->is_replaced)
+                decide(b, context);
+            else
+                stp_decide(b);
             b->has_news = 0;
             changed = 1;
         }
@@ -215,12 +218,12 @@ static int tick(struct sim *sim)
     return changed;
 }
 
-int64_t sim_run(struct sim *sim, int64_t max_seconds)
+int64_t sim_run(struct sim *sim, int64_t max_seconds, decide_fn *decide, void *context)
 {
     int64_t seconds;
 
     for (seconds = 0; seconds < max_seconds; seconds++)
-        if (!tick(sim))
+        if (!tick(sim, decide, context))
             return seconds;
     return -1;
 }

@@ -46,6 +46,7 @@ struct bridge {
     struct port *ports; /* in order of number */
     size_t port_count;
     int has_news; /* whether its ports have changed since it last decided */
+    int is_replaced; /* whether the caller decides for it, in place of stp_decide */
     struct address *addresses;
 };
 
@@ -72,6 +73,9 @@ struct delivery {
     int64_t cables; /* how many times it crossed a cable */
 };
 
+/* Does the job of stp_decide for a replaced switch. */
+typedef void decide_fn(struct bridge *bridge, void *context);
+
 /* netsim.c */
 
 /* Returns NULL if an id or a port is used twice, or a cable ends at no switch. */
@@ -86,7 +90,7 @@ struct port *sim_find_port(const struct sim *sim, struct cable_end end);
 
 /* Runs the clock until a second passes in which nothing changes, after which nothing ever would.
  * Returns the seconds before that one, or -1 if it didn't come within max_seconds. */
-int64_t sim_run(struct sim *sim, int64_t max_seconds);
+int64_t sim_run(struct sim *sim, int64_t max_seconds, decide_fn *decide, void *context);
 
 /* Cuts or repairs a port's cable. Both ends notice at once. */
 void sim_set_cable(struct sim *sim, struct port *port, int is_up);

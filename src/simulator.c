@@ -30,11 +30,6 @@ static StetOutcome simulator_Simulator_power_on(Wiring wiring, StetOutcome ok(Si
   return sim ? ok((Simulator *)sim) : stet_fail("the wiring is impossible");
 }
 
-static IntOrNone simulator_Simulator_run(Simulator *self, int64_t max_seconds) {
-  int64_t seconds = sim_run(sim_of(self), max_seconds);
-  return (IntOrNone){.is_some = seconds >= 0, .value = seconds};
-}
-
 static int64_t simulator_Simulator_settling_limit(Simulator *self) {
   return sim_settling_limit(sim_of(self));
 }
@@ -49,6 +44,10 @@ static struct bridge *bridge_of(Simulator *self, int64_t id) {
   struct bridge *bridge = sim_find_bridge(sim_of(self), id);
   if (!bridge) abort();
   return bridge;
+}
+
+static void simulator_Simulator_replace_election(Simulator *self, int64_t id) {
+  bridge_of(self, id)->is_replaced = 1;
 }
 
 static void simulator_Simulator_restart(Simulator *self, int64_t id) {
@@ -71,6 +70,24 @@ static PortView view_of(const struct port *port) {
       .value = {.root = hello.root, .cost = hello.cost, .sender = hello.sender, .sender_port = hello.sender_port},
     },
   };
+}
+
+static void ask_stet(struct bridge *bridge, void *decide) {
+  // stet_push would hold every list until the whole run was over.
+  PortView *views = sim_calloc(bridge->port_count, sizeof *views);
+  for (size_t i = 0; i < bridge->port_count; i++) views[i] = view_of(&bridge->ports[i]);
+  Decision decision = call_SimulatorRunDecide(decide, bridge->id, (PortViewList){views, bridge->port_count});
+  free(views);
+
+  if (decision.roles.size != bridge->port_count) abort();
+  bridge->root = decision.root;
+  bridge->cost = decision.cost;
+  for (size_t i = 0; i < bridge->port_count; i++) bridge->ports[i].role = (enum port_role)decision.roles.data[i];
+}
+
+static IntOrNone simulator_Simulator_run(Simulator *self, int64_t max_seconds, SimulatorRunDecide *decide) {
+  int64_t seconds = sim_run(sim_of(self), max_seconds, ask_stet, decide);
+  return (IntOrNone){.is_some = seconds >= 0, .value = seconds};
 }
 
 static Switch switch_of(const struct sim *sim, const struct bridge *bridge) {

@@ -1,6 +1,6 @@
 // The old C simulator in legacy/, which has the cables and the clock. simulator.c answers the port.
 import glue
-import ./election { SwitchId }
+import ./election { Decision, PortView, SwitchId }
 import ./network { Delivery, End, Network, Wiring }
 
 pub foreign type Simulator
@@ -10,13 +10,19 @@ pub port Simulators {
   Simulator.power_on(wiring: Wiring) -> Simulator fails glue.LibraryError
 
   // Runs until the network has settled, and returns how many seconds that took. Returns none if
-  // it's still changing after `max_seconds`.
-  Simulator.run(edit self, max_seconds: Size) -> Size?
+  // it's still changing after `max_seconds`. Whenever a replaced switch has news on its ports, it
+  // asks `decide`, which has to give each of them a role.
+  Simulator.run(
+    edit self,
+    max_seconds: Size,
+    decide: nonblocking fn(SwitchId, List<PortView>) -> Decision,
+  ) -> Size?
 
   // Returns the seconds within which a working protocol is sure to settle.
   Simulator.settling_limit(self) readonly -> Size
 
   // These panic if there's no such port or switch.
+  Simulator.replace_election(edit self, id: SwitchId)
   Simulator.set_cable(edit self, end: End, is_up: Bool)
   Simulator.restart(edit self, id: SwitchId)
   Simulator.send(edit self, from: SwitchId, to: SwitchId) -> Delivery

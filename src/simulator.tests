@@ -1,9 +1,12 @@
 // These tests call the real C code, in its sandbox.
+import ./election
 import ./helpers { DrawnCable, SmallId, cable, chain, drawn_wiring, end, idle_ports, ring }
 import ./model
 
+fn Simulator.wait(edit self, seconds: Size) -> Size? { @run(seconds, election.elect) }
+
 fn Simulator.settle(edit self) -> Size {
-  @run(@settling_limit()) else panic("the network didn't settle")
+  @wait(@settling_limit()) else panic("the network didn't settle")
 }
 
 fn settled(wiring: Wiring) -> Simulator {
@@ -22,7 +25,7 @@ test "a ring blocks the port that's furthest from the root" {
 test "a port listens for 15 seconds and learns for 15 before it forwards" {
   var simulator = Simulator.power_on(chain(2))
   for (seconds, state) in [(1, "listening"), (14, "listening"), (1, "learning"), (14, "learning")] {
-    expect simulator.run(seconds) is none
+    expect simulator.wait(seconds) is none
     expect simulator.snapshot().switches[1].ports[0].state.name == state
   }
 
@@ -87,9 +90,9 @@ test "a ring that loses its root believes in it until the hellos are too old" {
   var simulator = settled(wiring)
   simulator.set_cable(end(0, 1), false)
 
-  _ = simulator.run(10)
+  _ = simulator.wait(10)
   expect simulator.snapshot().switches[1..].any(switch => switch.root == 0)
-  _ = simulator.run(10)
+  _ = simulator.wait(10)
   expect simulator.snapshot().switches[1..].all(switch => switch.root != 0)
   _ = simulator.settle()
   expect simulator.snapshot().switches.map(switch => switch.root) == [0, 1, 1, 1]
@@ -117,30 +120,51 @@ fn expect_frames_to_arrive(edit simulator: Simulator) {
 type Upset = cut(u8) | repair(u8) | restart(SmallId) | wait(Pause) | send(SmallId, SmallId) | settle
 type Pause = Int where 1 <= it <= 40
 
-test "it settles where the model does, whatever happens meanwhile" (
+fn Simulator.undergo(edit self, upset: Upset, wiring: Wiring, edit cut: Set<Int>) {
+  match upset {
+    :cut(choice) | :repair(choice) => {
+      if wiring.cables.is_empty() { return }
+      at = Int(choice) % wiring.cables.size
+      @set_cable(wiring.cables[at].a, upset is :repair(_))
+      if upset is :cut(_) { cut.add(at) } else { cut.retain(other => other != at) }
+    }
+    :restart(id) => @restart(id)
+    :wait(seconds) => _ = @wait(seconds)
+    :send(from, to) => _ = @send(from, to)
+    :settle => {
+      _ = @settle()
+      expect model.observed(@snapshot()) == model.expected(wiring, cut)
+      expect_frames_to_arrive(edit self)
+    }
+  }
+}
+
+test "old and mixed networks keep in step and settle as the model does, whatever happens" (
   drawn: List<DrawnCable>,
+  replaced: List<SmallId>,
   upsets: List<Upset>,
 ) {
   wiring = drawn_wiring(drawn)
-  var simulator = Simulator.power_on(wiring), cut = Set<Int>()
+  var old_network = Simulator.power_on(wiring), mixed = Simulator.power_on(wiring), cut = Set<Int>()
+  for id in replaced { mixed.replace_election(id) }
   for upset in upsets + [Upset.settle] {
-    match upset {
-      :cut(choice) | :repair(choice) => {
-        if wiring.cables.is_empty() { continue }
-        at = Int(choice) % wiring.cables.size
-        simulator.set_cable(wiring.cables[at].a, upset is :repair(_))
-        if upset is :cut(_) { cut.add(at) } else { cut.retain(other => other != at) }
-      }
-      :restart(id) => simulator.restart(id)
-      :wait(seconds) => _ = simulator.run(seconds)
-      :send(from, to) => _ = simulator.send(from, to)
-      :settle => {
-        _ = simulator.settle()
-        expect model.observed(simulator.snapshot()) == model.expected(wiring, cut)
-        expect_frames_to_arrive(edit simulator)
-      }
-    }
+    old_network.undergo(upset, wiring, edit cut)
+    mixed.undergo(upset, wiring, edit cut)
+    expect mixed.snapshot() == old_network.snapshot()
   }
+}
+
+test "only the replaced switches ask, and their answers are obeyed" {
+  var simulator = Simulator.power_on(chain(3)), askers = Set<Int>()
+  simulator.replace_election(2)
+  seconds = simulator.run(100, (id, ports) => {
+    askers.add(id)
+    Decision { root: 77, cost: 5, roles: ports.map(_ => election.Role.blocked) }
+  })
+
+  network = simulator.snapshot()
+  expect seconds is not none and askers.keys() == [2] and idle_ports(network) == "2:1 2:2"
+  expect network.switches.map(switch => (switch.root, switch.cost)) == [(1, 0), (77, 5), (3, 0)]
 }
 
 fn arrived_over(cables: Size) -> Delivery {
@@ -160,7 +184,7 @@ test "frames are lost after a cut, and then go the new way and not the learned o
   var simulator = settled(ring(4))
   _ = simulator.send(4, 2)
   simulator.set_cable(end(1, 2), false)
-  _ = simulator.run(10)
+  _ = simulator.wait(10)
   expect not simulator.send(2, 4).has_arrived
 
   _ = simulator.settle()
@@ -171,7 +195,7 @@ test "frames are lost after a cut, and then go the new way and not the learned o
 test "a learning port notes an address, but passes nothing on" {
   var simulator = settled(ring(4))
   simulator.set_cable(end(1, 2), false)
-  _ = simulator.run(20)
+  _ = simulator.wait(20)
   expect not simulator.send(4, 2).has_arrived
   expect simulator.snapshot().switches[2].addresses.map(address => address.computer) == [4]
 }
