@@ -3,6 +3,11 @@ import ./election { CableCost, PathCost, PortNumber, PortView, Role, SwitchId }
 
 // A port as people name it. 3:1 is port 1 of switch 3.
 pub data End { switch_id: SwitchId, port: PortNumber }
+
+pub End is Shown {
+  fn text(self) -> Text { "{@switch_id}:{@port}" }
+}
+
 pub data Cable { a: End, b: End, cost: CableCost }
 pub data Wiring { switches: List<SwitchId>, cables: List<Cable> }
 

@@ -1,0 +1,61 @@
+import ./helpers { DrawnCable, cable, drawn_wiring, end }
+
+const pair = "switch 2 1\ncable 1:1 2:7\n"
+
+fn refusal(text: Str) -> Text {
+  _ = parse(text) catch e { return e.message }
+  "accepted"
+}
+
+test "a scenario has its wiring, and a step for each line of events" {
+  scenario = parse(
+    "\u{feff}{pair}\r\n# A spare.\r\n\tcable 2:1 1:2 cost 19 # slow\ncut 2:7,wait 05 , repair 1:1\n"
+      + "restart 2\nsend 1 2"
+  )
+
+  expect scenario.wiring.switches == [1, 2]
+  expect scenario.wiring.cables == [cable(end(1, 1), end(2, 7)), cable(end(2, 1), end(1, 2), 19)]
+  expect scenario.steps.map(step => step.title())
+    == ["power on", "cut 2:7, wait 5, repair 1:1", "restart 2", "send 1 2"]
+}
+
+test "any wiring reads back as it was written" (drawn: List<DrawnCable>) {
+  cables = drawn_wiring(drawn).cables
+  lines = cables.map(one => "cable {one.a} {one.b} cost {one.cost}\n")
+  expect parse("switch 1 2 3 4 5 6 7\n" + lines.join("")).wiring.cables == cables
+}
+
+test "impossible wiring is refused" {
+  expect refusal("# nothing") == "there are no switches"
+  expect refusal("{pair}switch 3 02") == "line 3: there's already a switch 2"
+  expect refusal("{pair}cable 1:2 3:1") == "line 3: there's no switch 3"
+  expect refusal("{pair}cable 1:2 2:7") == "line 3: port 2:7 already has a cable"
+  expect refusal("{pair}cable 1:2 1:2") == "line 3: port 1:2 already has a cable"
+  expect refusal("{pair}restart 1\nswitch 3")
+    == "line 4: switches and cables have to come before the first event"
+}
+
+test "an event has to name something that exists" {
+  expect refusal("{pair}cut 1:2") == "line 3: port 1:2 has no cable"
+  expect refusal("{pair}repair 2:1") == "line 3: port 2:1 has no cable"
+  expect refusal(pair + each("restart 3", "send 3 1", "send 1 3")) == "line 3: there's no switch 3"
+}
+
+test "a number out of range is refused" {
+  cost = each("0", "-1", "4294967296", "99999999999999999999", "x")
+  expect refusal("{pair}cable 1:2 2:2 cost {cost}")
+    == "line 3: expected a cost from 1 to 4294967295, but found \"{cost}\""
+  expect refusal("switch 9223372036854775807") == "accepted"
+  expect refusal("switch 9223372036854775808").starts_with("line 1: expected a switch's identifier")
+}
+
+test "a line of the wrong shape is refused" {
+  line = each("switch", "cable 1:2", "cable 1:2 2:2 4", "cable 1 2", "cut", "cut 1:1,", "jump 1")
+  expect refusal(pair + line).starts_with("line 3: expected ")
+}
+
+test "damaged text is read or refused, and never panics" (position: u16, damage: Text) {
+  text = "{pair}cable 1:2 2:2 cost 4\ncut 1:1, wait 5, repair 1:1, restart 2, send 1 2\n"
+  at = Int(position) % text.size
+  _ = refusal(text[..at] + damage + text[at + 1..])
+}
