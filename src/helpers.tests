@@ -1,6 +1,7 @@
 // Ways to write down networks in tests.
 import ./election { CableCost, PortNumber, SwitchId }
 import ./network { Cable, End, Network, Wiring }
+import ./simulator { Simulator }
 
 pub fn end(switch_id: SwitchId, port: PortNumber) -> End { End { switch_id, port } }
 pub fn cable(a: End, b: End, cost: CableCost = 1) -> Cable { Cable { a, b, cost } }
@@ -34,6 +35,13 @@ pub fn drawn_wiring(drawn: [DrawnCable]) -> Wiring {
   }
 
   Wiring { switches: [4, 1, 7, 2, 6, 3, 5], cables }
+}
+
+// Returns the network as its old switches leave it.
+pub fn settled_network(wiring: Wiring) -> Network {
+  var simulator = Simulator.power_on(wiring)
+  expect simulator.run(simulator.settling_limit(), election.elect) is not none
+  simulator.snapshot()
 }
 
 // Returns the ports that don't forward, as in "3:1 4:2".

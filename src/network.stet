@@ -36,3 +36,35 @@ pub data Network { switches: List<Switch> }
 
 // What became of a frame. It has looped if some switch got it twice.
 pub data Delivery { has_arrived: Bool, has_looped: Bool, cables: Size }
+
+pub fn Network.port(self, place: Place) -> read Port {
+  @switches[place.switch_at].ports[place.port_at]
+}
+
+pub fn Network.end(self, place: Place) -> End {
+  End { switch_id: @switches[place.switch_at].id, port: @port(place).view.number }
+}
+
+// Returns every port's place, by switch and then by port.
+pub fn Network.places(self) -> List<Place> {
+  var places = List<Place>()
+  for switch_at, switch in @switches {
+    for port_at in 0..switch.ports.size { places.push(Place { switch_at, port_at }) }
+  }
+
+  places
+}
+
+// Returns the lower end of each cable.
+pub fn Network.cables(self) -> List<Place> {
+  @places().filter(place => {
+    far = @port(place).far
+    (place.switch_at, place.port_at) < (far.switch_at, far.port_at)
+  })
+}
+
+// A link carries frames only if both of its ends forward.
+pub fn Network.forwards(self, place: Place) -> Bool {
+  port = @port(place)
+  port.state == :forwarding and @port(port.far).state == :forwarding
+}
