@@ -1,0 +1,63 @@
+// Tells the story of one network, a step at a time.
+import ./election { SwitchId }
+import ./network { Network, Place }
+import ./scenario { Scenario }
+import ./trial { Frame, Outcome }
+
+fn add_list(edit lines: List<Text>, label: Str, items: [Text]) {
+  if not items.is_empty() { lines.push("{label}: {items.join(" ")}") }
+}
+
+fn link_names(network: Network, places: [Place]) -> List<Text> {
+  places.map(near => "{network.end(near)}-{network.end(network.port(near).far)}")
+}
+
+fn tree_lines(network: Network) -> List<Text> {
+  var lines = List<Text>(), members = Map<SwitchId, List<Text>>()
+  for switch in network.switches { members.get_or_insert(switch.root, []).push("{switch.id}") }
+  for root, ids in members { add_list(edit lines, "root {root}", ids) }
+
+  forwarding = network.cables().filter(place => network.forwards(place))
+  blocked = network.places().filter(place => network.port(place).role == :blocked)
+  cut = network.cables().filter(place => not network.port(place).view.is_up)
+  add_list(edit lines, "forwarding", link_names(network, forwarding))
+  add_list(edit lines, "blocked", blocked.map(place => "{network.end(place)}"))
+  add_list(edit lines, "cut", link_names(network, cut))
+  lines
+}
+
+fn frame_line(frame: Frame) -> Text {
+  fate = if frame.delivery.has_arrived { "arrived" } else { "was lost" }
+  cables = frame.delivery.cables.with_noun("cable", "cables")
+  warning = if frame.delivery.has_looped { ", and went round a loop" } else { "" }
+  "the frame from {frame.from} to {frame.to} {fate}; its copies crossed {cables}{warning}"
+}
+
+fn address_lines(network: Network) -> List<Text> {
+  network.switches.filter(switch => not switch.addresses.is_empty()).map(switch => {
+    known = switch.addresses.map(address => "{address.computer} on port {address.port}")
+    "switch {switch.id} has learned {known.join(", ")}"
+  })
+}
+
+table timing(seconds: Size?) -> Text {
+  none        => "never settled"
+  some(0)     => "already settled"
+  some(count) => "settled after {count} s"
+}
+
+pub fn story(scenario: Scenario, outcomes: [Outcome]) -> Text {
+  var text = "", previous_tree = List<Text>()
+  for at, outcome in outcomes {
+    tree = tree_lines(outcome.network)
+    var lines: List<Text> = if tree == previous_tree { ["the same tree"] } else { copy tree }
+    lines.append(outcome.frames.map(frame_line))
+    if not outcome.frames.is_empty() { lines.append(address_lines(outcome.network)) }
+
+    text.add("Step {at + 1}, {scenario.steps[at].title()}: {timing(outcome.seconds)}\n")
+    for line in lines { text.add("  {line}\n") }
+    previous_tree = tree
+  }
+
+  text
+}

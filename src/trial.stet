@@ -1,0 +1,47 @@
+// Plays a scenario on the simulator.
+import ./election { Decision, PortView, SwitchId }
+import ./network { Delivery, Network }
+import ./scenario { Scenario, Step }
+import ./simulator { Simulator }
+
+pub data Frame { from: SwitchId, to: SwitchId, delivery: Delivery }
+
+// How one step ended. `seconds` counts from the end of its events, and is none if the network never
+// settled.
+pub data Outcome { seconds: Size?, network: Network, frames: List<Frame> }
+
+fn play_step(
+  edit simulator: Simulator,
+  step: Step,
+  decide: nonblocking fn(SwitchId, List<PortView>) -> Decision,
+) -> Outcome {
+  var frames = List<Frame>()
+  for event in step.events {
+    match event {
+      :cut(end) => simulator.set_cable(end, false)
+      :repair(end) => simulator.set_cable(end, true)
+      :restart(id) => simulator.restart(id)
+      :send(from, to) => frames.push(Frame { from, to, delivery: simulator.send(from, to) })
+      // If the network settles sooner, the rest of the wait would change nothing.
+      :wait(seconds) => _ = simulator.run(seconds, decide)
+    }
+  }
+
+  seconds = simulator.run(simulator.settling_limit(), decide)
+  Outcome { seconds, network: simulator.snapshot(), frames }
+}
+
+// Returns an outcome for each step. `decide` does the electing for the replaced switches, which
+// have to be in the scenario.
+pub fn play(
+  scenario: Scenario,
+  replaced: [SwitchId],
+  decide: nonblocking fn(SwitchId, List<PortView>) -> Decision,
+) -> List<Outcome> {
+  var simulator = Simulator.power_on(scenario.wiring) catch _ {
+    panic("a Scenario's wiring has been checked")
+  }
+
+  for id in replaced { simulator.replace_election(id) }
+  scenario.steps.map(step => play_step(edit simulator, step, decide))
+}
