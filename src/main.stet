@@ -1,18 +1,22 @@
-// switches [FILE]
+// switches [--new ID]... [FILE]
 //
-// Plays a scenario of cable cuts and restarts on a network of switches.
+// Plays a scenario of cable cuts and restarts on old, mixed and new switches. It exits with 1 if a
+// network differs from the old one or breaks a rule, and with 2 if it can't do the job.
 import cli
 import io
 import system
-import ./election
-import ./report
+import ./election { SwitchId }
+import ./lineup
 import ./scenario
-import ./trial
+import ./side_by_side
 
-// Plays a scenario from a file, or from standard input, on a network of switches.
-data Options { file: cli.File? }
+// Plays a scenario on old, mixed and new switches, and compares where they settle.
+data Options {
+  file: cli.File?,         // the scenario, or else standard input
+  chosen: List<SwitchId>,  // mix in just these new switches, and not one more at a time
+}
 
-Options is cli.Cli { file as "FILE" }
+Options is cli.Cli { file as "FILE", chosen as "--new ID" }
 
 type Failure { message: Text }
 
@@ -24,12 +28,16 @@ fn read_scenario(file: cli.File?) -> scenario.Scenario {
 
 fn run(options: Options) -> u8 {
   lesson = read_scenario(options.file)
-  text = report.story(lesson, trial.play(lesson, [], election.elect))
-  io.with_stdout(add => add(text)) catch e {
+  mixes = lineup.mixes(lesson.wiring.switches, options.chosen) catch e {
+    fail Failure { message: "--new: there's no switch {e.id}" }
+  }
+
+  findings = side_by_side.run(lesson, mixes, election.elect)
+  io.with_stdout(add => add(findings.text)) catch e {
     fail Failure { message: "the output is incomplete: {e}" }
   }
 
-  0
+  if findings.has_passed { 0 } else { 1 }
 }
 
 fn main() -> u8 {

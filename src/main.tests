@@ -26,9 +26,30 @@ const square_story = """
 
   """
 
-test "it tells the story of the old network" with scenarios {
+const one_at_a_time = """
+
+  All old: a sound tree after every step
+  1 new: the same ports as the old; a sound tree after every step
+  1 to 2 new: the same ports as the old; a sound tree after every step
+  1 to 3 new: the same ports as the old; a sound tree after every step
+  All new: the same ports as the old; a sound tree after every step
+
+  Old, mixed and new networks all settle on the same links.
+
+  """
+
+test "it tells the old network's story, and replaces one switch at a time" with scenarios {
   with_tool(() => {
-    expect run_command("square.net") == CommandResult { stdout: square_story }
+    expect run_command("square.net") == CommandResult { stdout: square_story + one_at_a_time }
+  })
+}
+
+test "--new chooses the mix" with scenarios {
+  with_tool(() => {
+    lines = run_command("square.net --new 4 --new 2").stdout.lines().map(line => "{line}")
+    expect lines.filter(line => line.contains("a sound tree")).map(line => "{line.cut(':').0}")
+      == ["All old", "2, 4 new", "All new"]
+    expect run_command("square.net --new 5") == refused("--new: there's no switch 5")
   })
 }
 

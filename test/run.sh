@@ -23,6 +23,7 @@ examples=$(dirname "$0")/../examples
 expect_exit 0 "$PROGRAM" "$examples/campus.net"
 expect_text out 'blocked: 20:1 30:8 40:2 50:2'
 expect_text out 'root 20: 20 30 40 50'
+expect_text out 'all settle on the same links'
 
 expect_exit 2 "$PROGRAM" missing
 expect_text err 'no such file or folder'

@@ -1,0 +1,27 @@
+// Chooses the mixes of old and new switches to try.
+import ./election { SwitchId }
+
+pub data Mix { name: Text, replaced: List<SwitchId> }
+pub data UnknownSwitch { id: SwitchId }
+
+fn all_new(ids: [SwitchId]) -> Mix { Mix { name: "All new", replaced: copy ids } }
+
+// `ids` is in order, and isn't empty. If none are chosen, the switches are replaced one at a time.
+// The last mix is always the one with every switch new.
+pub fn mixes(ids: [SwitchId], chosen: [SwitchId]) -> List<Mix> {
+  if chosen.first_where(id => not ids.has(id)) is some(id) { fail UnknownSwitch { id } }
+
+  var partial = List<Mix>()
+  if chosen.is_empty() {
+    for count in 1..ids.size {
+      name = if count == 1 { "{ids[0]} new" } else { "{ids[0]} to {ids[count - 1]} new" }
+      partial.push(Mix { name, replaced: copy ids[..count] })
+    }
+  } else {
+    replaced = ids.filter(id => chosen.has(id))
+    name = "{replaced.map(id => "{id}").join(", ")} new"
+    if replaced.size < ids.size { partial.push(Mix { name, replaced }) }
+  }
+
+  partial + [all_new(ids)]
+}

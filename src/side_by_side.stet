@@ -1,0 +1,45 @@
+// Plays a scenario on the old network and on each mix, and reports how they compare.
+import ./compare { Breach }
+import ./election { Decision, PortView, SwitchId }
+import ./lineup { Mix }
+import ./report
+import ./scenario { Scenario }
+import ./trial
+
+// It has passed if every network kept the rules, and none differed from the old one.
+pub data Findings { text: Text, has_passed: Bool }
+
+fn soundness(breach: Breach?) -> Text {
+  if breach is some(found) { "{found}" } else { "a sound tree after every step" }
+}
+
+pub fn run(
+  lesson: Scenario,
+  mixes: [Mix],
+  decide: nonblocking fn(SwitchId, List<PortView>) -> Decision,
+) -> Findings {
+  olds = trial.play(lesson, [], decide)
+  old_breach = compare.first_breach(olds)
+  var text = "{report.story(lesson, olds)}\nAll old: {soundness(old_breach)}\n"
+  var has_passed = old_breach is none
+
+  for mix in mixes {
+    outcomes = trial.play(lesson, mix.replaced, decide)
+    breach = compare.first_breach(outcomes)
+    difference = compare.first_difference(olds, outcomes)
+    likeness = if difference is some(found) {
+      "port {olds[found.step_at].network.end(found.place)} differs at step {found.step_at + 1}"
+    } else {
+      "the same ports as the old"
+    }
+
+    text.add("{mix.name}: {likeness}; {soundness(breach)}\n")
+    if breach is not none or difference is not none { has_passed = false }
+  }
+
+  if has_passed {
+    text.add("\nOld, mixed and new networks all settle on the same links.\n")
+  }
+
+  Findings { text, has_passed }
+}
