@@ -1,4 +1,4 @@
-// switches [--new ID]... [FILE]
+// switches [--new ID]... [--mistake NAME] [FILE]
 //
 // Plays a scenario of cable cuts and restarts on old, mixed and new switches. It exits with 1 if a
 // network differs from the old one or breaks a rule, and with 2 if it can't do the job.
@@ -7,6 +7,7 @@ import io
 import system
 import ./election { SwitchId }
 import ./lineup
+import ./mistakes { Mistake }
 import ./scenario
 import ./side_by_side
 
@@ -14,9 +15,10 @@ import ./side_by_side
 data Options {
   file: cli.File?,         // the scenario, or else standard input
   chosen: List<SwitchId>,  // mix in just these new switches, and not one more at a time
+  mistake: Mistake?,       // have the new switches make this mistake
 }
 
-Options is cli.Cli { file as "FILE", chosen as "--new ID" }
+Options is cli.Cli { file as "FILE", chosen as "--new ID", mistake as "--mistake" }
 
 type Failure { message: Text }
 
@@ -32,7 +34,8 @@ fn run(options: Options) -> u8 {
     fail Failure { message: "--new: there's no switch {e.id}" }
   }
 
-  findings = side_by_side.run(lesson, mixes, election.elect)
+  findings =
+    side_by_side.run(lesson, mixes, (id, ports) => mistakes.elect(options.mistake, id, ports))
   io.with_stdout(add => add(findings.text)) catch e {
     fail Failure { message: "the output is incomplete: {e}" }
   }

@@ -53,6 +53,34 @@ test "--new chooses the mix" with scenarios {
   })
 }
 
+test "skipping the tie-breakers shows once the switch with the tie is new" with scenarios {
+  with_tool(() => {
+    result = run_command("square.net --mistake skip-tie-breaks")
+    expect result.exit_code == 1 and not result.stdout.contains("settle on the same links")
+    expect result.stdout.contains("1 to 3 new: the same ports as the old; a sound tree after")
+    expect result.stdout.contains("All new: port 4:1 differs at step 1; a sound tree after")
+  })
+}
+
+test "never blocking makes a loop" with scenarios {
+  with_tool(() => {
+    result = run_command("square.net --mistake never-block")
+    expect result.exit_code == 1
+    expect result.stdout.contains(
+      "All new: port 4:1 differs at step 1; after step 1, link 3:2-4:1 closes a loop\n"
+    )
+  })
+}
+
+test "counting hops does no harm while all cables cost the same" with scenarios {
+  with_tool(() => {
+    expect run_command("square.net --mistake count-hops").exit_code == 0
+    triangle = "switch 1 2 3\ncable 1:1 2:1\ncable 2:2 3:1\ncable 1:2 3:2 cost 19"
+    result = run_command("--mistake count-hops", input: triangle)
+    expect result.exit_code == 1 and result.stdout.contains("All new: port 3:1 differs at step 1")
+  })
+}
+
 test "a network that's cut in two has two roots, and loses frames between them" with scenarios {
   with_tool(() => {
     input = "switch 1 2 3\ncable 1:1 2:1\ncable 2:2 3:1\ncut 1:1, wait 9999999999, send 3 1"
