@@ -4,7 +4,7 @@ import ./election { SwitchId }
 pub data Mix { name: Text, replaced: List<SwitchId> }
 pub data UnknownSwitch { id: SwitchId }
 
-fn all_new(ids: [SwitchId]) -> Mix { Mix { name: "All new", replaced: copy ids } }
+fn all_new(ids: [SwitchId]) -> Mix { Mix { name: "all new", replaced: copy ids } }
 
 // `ids` is in order, and isn't empty. If none are chosen, the switches are replaced one at a time.
 // The last mix is always the one with every switch new.

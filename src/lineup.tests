@@ -3,13 +3,13 @@ fn shown(ids: [SwitchId], chosen: [SwitchId]) -> List<Text> {
 }
 
 test "switches are replaced one at a time, from the lowest" {
-  expect shown([2, 5, 9], []) == ["2 new [2]", "2 to 5 new [2, 5]", "All new [2, 5, 9]"]
-  expect shown([2], []) == ["All new [2]"]
+  expect shown([2, 5, 9], []) == ["2 new [2]", "2 to 5 new [2, 5]", "all new [2, 5, 9]"]
+  expect shown([2], []) == ["all new [2]"]
 }
 
 test "chosen switches make one mix, in whatever order and however often they're named" {
-  expect shown([2, 5, 9], [9, 2, 9]) == ["2, 9 new [2, 9]", "All new [2, 5, 9]"]
-  expect shown([2, 5], [5, 2]) == ["All new [2, 5]"]
+  expect shown([2, 5, 9], [9, 2, 9]) == ["2, 9 new [2, 9]", "all new [2, 5, 9]"]
+  expect shown([2, 5], [5, 2]) == ["all new [2, 5]"]
 }
 
 test "a chosen switch has to exist" { expect mixes([2, 5], [5, 3]) fails UnknownSwitch { id: 3 } }

@@ -28,11 +28,11 @@ const square_story = """
 
 const one_at_a_time = """
 
-  All old: a sound tree after every step
-  1 new: the same ports as the old; a sound tree after every step
-  1 to 2 new: the same ports as the old; a sound tree after every step
-  1 to 3 new: the same ports as the old; a sound tree after every step
-  All new: the same ports as the old; a sound tree after every step
+  With all old: a sound tree after every step
+  With 1 new: the same ports as the old; a sound tree after every step
+  With 1 to 2 new: the same ports as the old; a sound tree after every step
+  With 1 to 3 new: the same ports as the old; a sound tree after every step
+  With all new: the same ports as the old; a sound tree after every step
 
   Old, mixed and new networks all settle on the same links.
 
@@ -48,17 +48,32 @@ test "--new chooses the mix" with scenarios {
   with_tool(() => {
     lines = run_command("square.net --new 4 --new 2").stdout.lines().map(line => "{line}")
     expect lines.filter(line => line.contains("a sound tree")).map(line => "{line.cut(':').0}")
-      == ["All old", "2, 4 new", "All new"]
+      == ["With all old", "With 2, 4 new", "With all new"]
     expect run_command("square.net --new 5") == refused("--new: there's no switch 5")
   })
 }
+
+const skipped_tie_break = """
+
+  The first differing port is 4:1, after step 1.
+    With all old: it's blocked and blocking, because
+      - port 2 beats port 1 as the way to the root: both cost 8, and sending switch 2 is lower than 3
+      - the hello from 3:2 beats its own: cost 4 is lower than cost 8
+    With all new: it's the root port and forwarding, but by the rules it's blocked, because
+      - port 2 beats port 1 as the way to the root: both cost 8, and sending switch 2 is lower than 3
+      - the hello from 3:2 beats its own: cost 4 is lower than cost 8
+    With all new, these break the rules:
+      - switch 4 makes port 1 the root port, where by the rules it's blocked
+
+  """
 
 test "skipping the tie-breakers shows once the switch with the tie is new" with scenarios {
   with_tool(() => {
     result = run_command("square.net --mistake skip-tie-breaks")
     expect result.exit_code == 1 and not result.stdout.contains("settle on the same links")
-    expect result.stdout.contains("1 to 3 new: the same ports as the old; a sound tree after")
-    expect result.stdout.contains("All new: port 4:1 differs at step 1; a sound tree after")
+    expect result.stdout.contains("With 1 to 3 new: the same ports as the old; a sound tree after")
+    expect result.stdout.contains("With all new: port 4:1 differs at step 1; a sound tree after")
+    expect result.stdout.ends_with(skipped_tie_break)
   })
 }
 
@@ -67,7 +82,7 @@ test "never blocking makes a loop" with scenarios {
     result = run_command("square.net --mistake never-block")
     expect result.exit_code == 1
     expect result.stdout.contains(
-      "All new: port 4:1 differs at step 1; after step 1, link 3:2-4:1 closes a loop\n"
+      "With all new: port 4:1 differs at step 1; after step 1, link 3:2-4:1 closes a loop\n"
     )
   })
 }
@@ -77,7 +92,8 @@ test "counting hops does no harm while all cables cost the same" with scenarios 
     expect run_command("square.net --mistake count-hops").exit_code == 0
     triangle = "switch 1 2 3\ncable 1:1 2:1\ncable 2:2 3:1\ncable 1:2 3:2 cost 19"
     result = run_command("--mistake count-hops", input: triangle)
-    expect result.exit_code == 1 and result.stdout.contains("All new: port 3:1 differs at step 1")
+    expect result.exit_code == 1
+      and result.stdout.contains("With all new: port 3:1 differs at step 1")
   })
 }
 

@@ -1,5 +1,5 @@
 // How a network is wired, and what its switches and ports are doing at one moment.
-import ./election { CableCost, PathCost, PortNumber, PortView, Role, SwitchId }
+import ./election { CableCost, Decision, PathCost, PortNumber, PortView, Role, SwitchId }
 
 // A port as people name it. 3:1 is port 1 of switch 3.
 pub data End { switch_id: SwitchId, port: PortNumber }
@@ -31,6 +31,9 @@ pub data Switch {
   ports: List<Port>,
   addresses: List<Address>,
 }
+
+// Returns what the switch should decide, given what it has heard.
+pub fn Switch.by_the_rules(self) -> Decision { election.elect(@id, @ports.map(port => port.view)) }
 
 pub data Network { switches: List<Switch> }
 

@@ -1,16 +1,23 @@
 // Plays a scenario on the old network and on each mix, and reports how they compare.
-import ./compare { Breach }
+import ./compare { Breach, Difference }
 import ./election { Decision, PortView, SwitchId }
+import ./explain
 import ./lineup { Mix }
 import ./report
 import ./scenario { Scenario }
-import ./trial
+import ./trial { Outcome }
 
 // It has passed if every network kept the rules, and none differed from the old one.
 pub data Findings { text: Text, has_passed: Bool }
 
 fn soundness(breach: Breach?) -> Text {
   if breach is some(found) { "{found}" } else { "a sound tree after every step" }
+}
+
+fn explained(found: Difference, olds: [Outcome], mix: Mix, outcomes: [Outcome]) -> Text {
+  old_network = olds[found.step_at].network
+  "The first differing port is {old_network.end(found.place)}, after step {found.step_at + 1}.\n"
+    + explain.difference(old_network, mix.name, outcomes[found.step_at].network, found.place)
 }
 
 pub fn run(
@@ -20,8 +27,8 @@ pub fn run(
 ) -> Findings {
   olds = trial.play(lesson, [], decide)
   old_breach = compare.first_breach(olds)
-  var text = "{report.story(lesson, olds)}\nAll old: {soundness(old_breach)}\n"
-  var has_passed = old_breach is none
+  var text = "{report.story(lesson, olds)}\nWith all old: {soundness(old_breach)}\n"
+  var has_passed = old_breach is none, explanation: Text? = none
 
   for mix in mixes {
     outcomes = trial.play(lesson, mix.replaced, decide)
@@ -33,10 +40,14 @@ pub fn run(
       "the same ports as the old"
     }
 
-    text.add("{mix.name}: {likeness}; {soundness(breach)}\n")
+    text.add("With {mix.name}: {likeness}; {soundness(breach)}\n")
     if breach is not none or difference is not none { has_passed = false }
+    if explanation is none and difference is some(found) {
+      explanation = explained(found, olds, mix, outcomes)
+    }
   }
 
+  if explanation is some(first) { text.add("\n{first}") }
   if has_passed {
     text.add("\nOld, mixed and new networks all settle on the same links.\n")
   }

@@ -11,9 +11,11 @@ test "a wrong root fails, even if every port is the same" {
   })
 
   expect not found.has_passed
-  expect found.text.contains("1 new: the same ports as the old; a sound tree after every step\n")
   expect found.text.contains(
-    "All new: the same ports as the old; after step 1, switch 2 has root 2 in place of 1\n"
+    "With 1 new: the same ports as the old; a sound tree after every step\n"
+  )
+  expect found.text.contains(
+    "With all new: the same ports as the old; after step 1, switch 2 has root 2 in place of 1\n"
   )
 }
 
@@ -25,5 +27,5 @@ test "switches that outbid each other forever are reported, and don't hang the c
   })
 
   expect not found.has_passed
-  expect found.text.contains("All new: port 2:1 differs at step 1; step 1 never settles\n")
+  expect found.text.contains("With all new: port 2:1 differs at step 1; step 1 never settles\n")
 }

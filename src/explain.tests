@@ -1,0 +1,73 @@
+import ./compare
+import ./helpers { DrawnCable, SmallId, cable, chain, drawn_wiring, end, settled_network }
+import ./mistakes { Mistake }
+import ./scenario
+import ./trial
+
+// Returns the explanation of the first differing port, if there is one.
+fn explanation(text: Str, replaced: [election.SwitchId], mistake: Mistake) -> Text? {
+  lesson = scenario.parse(text) catch e { panic("{e.message}") }
+  olds = trial.play(lesson, [], election.elect)
+  others = trial.play(lesson, replaced, (id, ports) => mistakes.elect(mistake, id, ports))
+  expect others.all(outcome => outcome.seconds is not none)
+  found = try compare.first_difference(olds, others)
+  difference(olds[found.step_at].network, "some new", others[found.step_at].network, found.place)
+}
+
+test "an old switch that's misled isn't blamed, and nor is a switch in another part" {
+  triangle = "cable 1:1 2:1 cost 4\ncable 2:2 3:1 cost 4\ncable 1:2 3:2 cost 19"
+  expect explanation("switch 1 2 3 8 9\n{triangle}\ncable 8:1 9:1 cost 4", [3, 9], :count_hops)
+    == """
+        With all old: it's designated and forwarding, because
+          - it hears no hello, so no other port claims its cable
+        With some new: it's blocked and blocking, because
+          - port 1 beats port 2 as the way to the root: cost 4 is lower than cost 5
+          - the hello from 3:1 beats its own: cost 1 is lower than cost 4
+        With some new, these break the rules:
+          - switch 3 claims root 1 at cost 1, where the rules give root 1 at cost 19
+
+      """
+}
+
+test "every difference is traced to mistaken switches alone" (
+  drawn: List<DrawnCable>,
+  replaced: List<SmallId>,
+  mistake: Mistake,
+) {
+  ids: List<election.SwitchId> = replaced.map(id => id)
+  cables = drawn_wiring(drawn).cables.map(one => "cable {one.a} {one.b} cost {one.cost}\n")
+  text = explanation("switch 1 2 3 4 5 6 7\n{cables.join("")}", ids, mistake) else return
+  expect text.contains("With some new, these") and not text.contains("With all old, these")
+  for id in 1..=7 {
+    expect replaced.has(id) or not text.contains("- switch {id} ")
+  }
+}
+
+test "the first field that differs is the reason" {
+  offer = Offer { root: 1, cost: 8, sender: 2, sender_port: 3, port: 4 }
+  for (loser, reason) in [
+    (Offer { ..offer, root: 2, cost: 1 }, "root 1 is lower than root 2"),
+    (Offer { ..offer, cost: 9, sender: 1 }, "cost 8 is lower than cost 9"),
+    (Offer { ..offer, sender: 5, sender_port: 1 }, "sending switch 2 is lower than 5"),
+    (Offer { ..offer, sender_port: 5, port: 1 }, "sending port 3 is lower than 5"),
+    (Offer { ..offer, port: 5 }, "receiving port 4 is lower than 5"),
+  ] {
+    expect why_it_wins(offer, loser).ends_with(reason)
+  }
+}
+
+test "each role has its reasons" {
+  var wiring = chain(3)
+  wiring.cables.push(cable(end(2, 3), end(3, 3)))
+  [_, middle, last] = settled_network(wiring).switches else panic("there are three")
+  expect reasons(middle, 0, :root) == ["it's the only way to root 1"]
+  expect reasons(last, 0, :root) == [
+    "port 1 beats port 3 as the way to the root: both cost 2, and sending port 2 is lower than 3",
+  ]
+  expect reasons(last, 1, :down) == ["its cable is cut"]
+
+  var outbidding = copy middle
+  outbidding.ports[1].view.heard = election.Hello { root: 3, cost: 0, sender: 3, sender_port: 1 }
+  expect reasons(outbidding, 1, :designated)
+    == ["its own hello beats the one from 3:1: root 1 is lower than root 3"]
+}
