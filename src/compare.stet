@@ -7,8 +7,36 @@ pub data Difference { step_at: Size, place: Place }
 
 fn acts_alike(a: Port, b: Port) -> Bool { a.role == b.role and a.state == b.state }
 
+// Says whether `b` has a port at this place of `a`, with the same role and state.
+spec fn agree_at(a: Network, b: Network, switch_at: Int, port_at: Int) -> Bool {
+  ours = a.switches.get(switch_at)?.ports.get(port_at) else return false
+  theirs = b.switches.get(switch_at)?.ports.get(port_at) else return false
+  (ours.role, ours.state) == (theirs.role, theirs.state)
+}
+
+spec fn agree(a: Network, b: Network) -> Bool {
+  every switch_at, switch in a.switches {
+    every port_at in 0..switch.ports.size { agree_at(a, b, switch_at, port_at) }
+  }
+}
+
+spec fn first_differ_at(a: Network, b: Network, place: Place) -> Bool {
+  place.switch_at < a.switches.size
+    and place.port_at < a.switches[place.switch_at].ports.size
+    and not agree_at(a, b, place.switch_at, place.port_at)
+    and every switch_at, switch in a.switches {
+      every port_at in 0..switch.ports.size {
+        if (switch_at, port_at) < (place.switch_at, place.port_at) {
+          agree_at(a, b, switch_at, port_at)
+        }
+      }
+    }
+}
+
 // The networks have to be wired alike.
 fn first_differing_port(a: Network, b: Network) -> Place? {
+  claim if result is some(place) { first_differ_at(a, b, place) } else { agree(a, b) }
+
   for switch_at, switch in a.switches {
     for port_at, port in switch.ports {
       if not acts_alike(port, b.switches[switch_at].ports[port_at]) {
@@ -21,6 +49,18 @@ fn first_differing_port(a: Network, b: Network) -> Place? {
 }
 
 pub fn first_difference(olds: [Outcome], others: [Outcome]) -> Difference? {
+  require olds.size == others.size
+
+  // No difference is missed, and the one that's found is real and is the first.
+  claim every at in 0..(result?.step_at else olds.size) {
+    at < olds.size and agree(olds[at].network, others[at].network)
+  }
+
+  claim if result is some(found) {
+    found.step_at < olds.size
+      and first_differ_at(olds[found.step_at].network, others[found.step_at].network, found.place)
+  }
+
   for step_at, outcome in olds {
     if first_differing_port(outcome.network, others[step_at].network) is some(place) {
       return Difference { step_at, place }

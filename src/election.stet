@@ -53,10 +53,21 @@ pub fn PortView.is_outbid(self, id: SwitchId, root: SwitchId, cost: Int) -> Bool
   (hello.root, hello.cost, hello.sender, hello.sender_port) < (root, cost, id, @number)
 }
 
+spec fn leads(best: (Size, Offer)?, id: SwitchId, ports: [PortView]) -> Bool {
+  (at, leader) = best else return every port in ports { port.offer(id) is none }
+  at < ports.size and ports[at].offer(id) == leader and every port in ports {
+    if port.offer(id) is some(offer) { not offer.beats(leader) }
+  }
+}
+
 // Returns the position of the port with the best offer, and that offer.
 fn best_offer(id: SwitchId, ports: [PortView]) -> (Size, Offer)? {
+  claim leads(result, id, ports)
+
   var best: (Size, Offer)? = none
   for at, port in ports {
+    invariant leads(best, id, ports[..at])
+
     offer = port.offer(id) else continue
     if best is some((_, leader)) and not offer.beats(leader) { continue }
     best = (at, offer)
@@ -76,7 +87,71 @@ fn spare_role(port: PortView, id: SwitchId, root: SwitchId, cost: Int) -> Role {
   }
 }
 
+// The rules, as README.md states them. They call none of the code above, so that a slip there can't
+// change them too.
+
+// The root is the lowest that the switch has heard of, counting itself. Any other switch has a root
+// port.
+pub spec fn root_rule(id: Int, ports: [PortView], root: Int, cost: Int, roles: [Role]) -> Bool {
+  root <= id
+    and (every port in ports {
+      if port.is_up and port.heard is some(hello) { root <= hello.root }
+    })
+    and if root == id {
+      cost == 0
+    } else {
+      any role in roles { role == :root }
+    }
+}
+
+// The root port is the cheapest way to the root, with ties going to the lowest sending switch, then
+// the lowest sending port, and then the lowest receiving port.
+pub spec fn is_best_way(port: PortView, ports: [PortView], root: Int, cost: Int) -> Bool {
+  best = port.heard else return false
+  best.root == root and best.cost + port.cable_cost == cost and every other in ports {
+    if other.is_up and other.heard is some(rival) and rival.root == root {
+      (cost, best.sender, best.sender_port, port.number)
+        <= (rival.cost + other.cable_cost, rival.sender, rival.sender_port, other.number)
+    }
+  }
+}
+
+pub spec fn hears_better(port: PortView, id: Int, root: Int, cost: Int) -> Bool {
+  port.heard is some(hello)
+    and (hello.root, hello.cost, hello.sender, hello.sender_port) < (root, cost, id, port.number)
+}
+
+pub spec fn role_rule(
+  role: Role,
+  port: PortView,
+  id: Int,
+  ports: [PortView],
+  root: Int,
+  cost: Int,
+) -> Bool {
+  match role {
+    :root => port.is_up and root < id and is_best_way(port, ports, root, cost)
+    :designated => port.is_up and not hears_better(port, id, root, cost)
+    :blocked => port.is_up and hears_better(port, id, root, cost)
+    :down => not port.is_up
+  }
+}
+
+pub spec fn obeys_rules(id: Int, ports: [PortView], root: Int, cost: Int, roles: [Role]) -> Bool {
+  roles.size == ports.size
+    and root_rule(id, ports, root, cost, roles)
+    and (every at in 0..ports.size { role_rule(roles[at], ports[at], id, ports, root, cost) })
+    and every a in 0..roles.size {
+      every b in 0..roles.size {
+        if roles[a] == :root and roles[b] == :root { a == b }
+      }
+    }
+}
+
 pub fn elect(id: SwitchId, ports: [PortView]) -> Decision {
+  claim obeys_rules(id, ports, result.root, result.cost, result.roles)
+  claim never panics
+
   (root_port, offer) = best_offer(id, ports) else return Decision {
     root: id,
     cost: 0,
