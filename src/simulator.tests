@@ -2,6 +2,7 @@
 import ./election
 import ./helpers { DrawnCable, SmallId, cable, chain, drawn_wiring, end, idle_ports, ring }
 import ./model
+import ./spanning_tree
 
 fn Simulator.wait(edit self, seconds: Size) -> Size? { @run(seconds, election.elect) }
 
@@ -150,7 +151,9 @@ test "old and mixed networks keep in step and settle as the model does, whatever
   for upset in upsets + [Upset.settle] {
     old_network.undergo(upset, wiring, edit cut)
     mixed.undergo(upset, wiring, edit cut)
-    expect mixed.snapshot() == old_network.snapshot()
+    network = mixed.snapshot()
+    expect network == old_network.snapshot()
+    claim upset != :settle or spanning_tree.is_settled(network)
   }
 }
 
