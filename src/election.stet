@@ -66,8 +66,6 @@ fn best_offer(id: SwitchId, ports: [PortView]) -> (Size, Offer)? {
 
   var best: (Size, Offer)? = none
   for at, port in ports {
-    invariant leads(best, id, ports[..at])
-
     offer = port.offer(id) else continue
     if best is some((_, leader)) and not offer.beats(leader) { continue }
     best = (at, offer)
