@@ -25,6 +25,13 @@ expect_text out 'blocked: 20:1 30:8 40:2 50:2'
 expect_text out 'root 20: 20 30 40 50'
 expect_text out 'all settle on the same links'
 
+expect_exit 1 "$PROGRAM" "$examples/campus.net" --new 50 --mistake count-hops
+expect_text out 'The first differing port is 30:2, after step 1.'
+expect_text out 'switch 50 claims root 10 at cost 1, where the rules give root 10 at cost 100'
+
+expect_exit 0 "$PROGRAM" --new 2 --new 4 < "$examples/square.net"
+expect_text out 'With 2, 4 new: the same ports as the old'
+
 expect_exit 2 "$PROGRAM" missing
 expect_text err 'no such file or folder'
 
