@@ -12,3 +12,18 @@
 4. Old and new switches settle equal-cost paths by the same tie-breakers, so every mix of them settles on the same links.
 5. A network always settles, whatever its size, and whatever was cut or restarted.
 6. The command never calls two networks the same if a port differs, and the port that it explains is the first one.
+
+## Other rules
+- The port that's explained comes from the first mix that differs, which is the one with the fewest new switches.
+- Two ports differ if their roles or their states do. A different cost alone, or a different time to settle, isn't a difference.
+- Switches are replaced from the lowest identifier up. The step-by-step story is always the old network's.
+- A hello's age counts from when its root sent it. It's dropped after 20 seconds, or after as many seconds as there are switches if that's more, so that a long chain still hears its root.
+- A step that's still changing after 6 times that age and 60 seconds more is reported as never settling.
+- A step's time counts from the end of its last event, and includes waiting for stale hellos to age out.
+- Both ends notice a cut at once. Cutting a cut cable, or repairing a whole one, does nothing.
+- A restart takes no time. The switch forgets everything, and both ends of its cables listen and learn again. Cut cables stay cut.
+- A cable may join two ports of one switch, and two switches may have several cables between them.
+- Frames take no time. A switch floods a frame for an address that it hasn't learned, and passes each frame on only once, even in a loop.
+- Learned addresses don't age. Every switch forgets them all when any port starts or stops forwarding, or any switch restarts.
+- Identifiers and port numbers run from 0 to 2^63 - 1, and a cable's cost from 1 to 2^32 - 1.
+- Switches come before the cables that name them, and both before the first event.
