@@ -70,7 +70,8 @@ settled when a second passes in which nothing changes.
   forwarding links have no loop, they join every two switches that uncut cables join, and each
   connected part's root is its lowest switch.
 - Given two networks as they stood after each step, the comparison misses no port whose role or state
-  differs, and the one that it picks is the first.
+  differs, and the one that it picks is the first in the simulator's order. That this order is by
+  identifier and port number is only tested.
 
 **Checked on every run:** that each network settled after each step, on a tree with no loop, no split
 and the right roots. That check is itself only tested.
