@@ -1,5 +1,6 @@
 // Ways to write down networks in tests.
-import ./election { CableCost, PortNumber, SwitchId }
+import random
+import ./election { CableCost, PortNumber, SwitchId, max_cable_cost }
 import ./network { Cable, End, Network, Wiring }
 import ./simulator { Simulator }
 
@@ -35,6 +36,43 @@ pub fn drawn_wiring(drawn: [DrawnCable]) -> Wiring {
   }
 
   Wiring { switches: [4, 1, 7, 2, 6, 3, 5], cables }
+}
+
+// Paths over these tie, or differ by 1, on each side of 2^31 and 2^32.
+pub const dear_costs: List<CableCost> = [
+  1,
+  2,
+  (1 << 31) - 1,
+  1 << 31,
+  max_cable_cost - 1,
+  max_cable_cost,
+]
+
+// Returns different numbers from the whole range of identifiers and ports, both of its ends
+// included, in any order.
+fn wide_numbers(edit rng: random.Rng, count: Size) -> List<SwitchId> {
+  var numbers = Set<SwitchId>()
+  numbers.extend([0, Int.max_value()])
+  while numbers.size < count { numbers.add(rng.below(Int.max_value())) }
+  rng.sample(numbers.keys(), count)
+}
+
+// A connected network. Each switch has a cable to one of the `reach` switches before it, and as
+// many more cables again go at most that far. So a short reach makes a long, thin mesh.
+pub fn mesh(edit rng: random.Rng, count: Size, reach: Size, costs: [CableCost]) -> Wiring {
+  switches = wide_numbers(edit rng, count)
+  ports = wide_numbers(edit rng, 4 * count)
+  var cables = List<Cable>()
+  for at in 1..2 * count {
+    near = if at < count { at } else { rng.below(count) }
+    far = max(near - 1 - rng.below(reach), 0)
+    cost = costs[rng.below(costs.size)]
+    cables.push(
+      cable(end(switches[near], ports[2 * at]), end(switches[far], ports[2 * at + 1]), cost)
+    )
+  }
+
+  Wiring { switches, cables }
 }
 
 // Returns the network as its old switches leave it.

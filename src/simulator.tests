@@ -1,6 +1,9 @@
 // These tests call the real C code, in its sandbox.
+import random
 import ./election
-import ./helpers { DrawnCable, SmallId, cable, chain, drawn_wiring, end, idle_ports, ring }
+import ./helpers {
+  DrawnCable, SmallId, cable, chain, dear_costs, drawn_wiring, end, idle_ports, mesh, ring,
+}
 import ./model
 import ./spanning_tree
 
@@ -118,8 +121,13 @@ fn expect_frames_to_arrive(edit simulator: Simulator) {
   }
 }
 
-type Upset = cut(u8) | repair(u8) | restart(SmallId) | wait(Pause) | send(SmallId, SmallId) | settle
+// Each u8 chooses one of the wiring's cables or switches.
+type Upset = cut(u8) | repair(u8) | restart(u8) | wait(Pause) | send(u8, u8) | settle
 type Pause = Int where 1 <= it <= 40
+
+fn chosen_switch(wiring: Wiring, choice: u8) -> SwitchId {
+  wiring.switches[Int(choice) % wiring.switches.size]
+}
 
 fn Simulator.undergo(edit self, upset: Upset, wiring: Wiring, edit cut: Set<Int>) {
   match upset {
@@ -129,9 +137,9 @@ fn Simulator.undergo(edit self, upset: Upset, wiring: Wiring, edit cut: Set<Int>
       @set_cable(wiring.cables[at].a, upset is :repair(_))
       if upset is :cut(_) { cut.add(at) } else { cut.retain(other => other != at) }
     }
-    :restart(id) => @restart(id)
+    :restart(choice) => @restart(chosen_switch(wiring, choice))
     :wait(seconds) => _ = @wait(seconds)
-    :send(from, to) => _ = @send(from, to)
+    :send(from, to) => _ = @send(chosen_switch(wiring, from), chosen_switch(wiring, to))
     :settle => {
       _ = @settle()
       expect model.observed(@snapshot()) == model.expected(wiring, cut)
@@ -140,12 +148,10 @@ fn Simulator.undergo(edit self, upset: Upset, wiring: Wiring, edit cut: Set<Int>
   }
 }
 
-test "old and mixed networks keep in step and settle as the model does, whatever happens" (
-  drawn: List<DrawnCable>,
-  replaced: List<SmallId>,
-  upsets: List<Upset>,
-) {
-  wiring = drawn_wiring(drawn)
+// Puts an old and a mixed network through the same upsets, and returns each state that they settle
+// in.
+fn settle_in_step(wiring: Wiring, replaced: [SwitchId], upsets: [Upset]) -> List<Network> {
+  var rests = List<Network>()
   var old_network = Simulator.power_on(wiring), mixed = Simulator.power_on(wiring), cut = Set<Int>()
   for id in replaced { mixed.replace_election(id) }
   for upset in upsets + [Upset.settle] {
@@ -153,8 +159,40 @@ test "old and mixed networks keep in step and settle as the model does, whatever
     mixed.undergo(upset, wiring, edit cut)
     network = mixed.snapshot()
     expect network == old_network.snapshot()
-    claim upset != :settle or spanning_tree.is_settled(network)
+    if upset == :settle { rests.push(network) }
   }
+
+  rests
+}
+
+test "old and mixed networks keep in step and settle as the model does, whatever happens" (
+  drawn: List<DrawnCable>,
+  replaced: List<SmallId>,
+  upsets: List<Upset>,
+) {
+  rests = settle_in_step(drawn_wiring(drawn), replaced.map(id => id), upsets)
+  claim every network in rests { spanning_tree.is_settled(network) }
+}
+
+test "so they do with the dearest cables, and any identifiers and port numbers" (
+  seed: u32,
+  upsets: List<Upset>,
+) {
+  var rng = random.new(seed)
+  wiring = mesh(edit rng, 8, reach: 4, costs: dear_costs)
+  rests = settle_in_step(wiring, wiring.switches.filter(_ => rng.chance(0.5)), upsets)
+  claim every network in rests { spanning_tree.is_settled(network) }
+}
+
+test "old and new switches take the cheaper path, whichever bit of its cost makes it so" {
+  (direct, first, second) = (each(dear_costs), each(dear_costs), each(dear_costs))
+  cables = [
+    cable(end(1, 1), end(3, 1), direct),
+    cable(end(1, 2), end(2, 1), first),
+    cable(end(2, 2), end(3, 2), second),
+  ]
+
+  _ = settle_in_step(Wiring { switches: [1, 2, 3], cables }, [1, 2, 3], [])
 }
 
 test "only the replaced switches ask, and their answers are obeyed" {
