@@ -195,6 +195,66 @@ test "old and new switches take the cheaper path, whichever bit of its cost make
   _ = settle_in_step(Wiring { switches: [1, 2, 3], cables }, [1, 2, 3], [])
 }
 
+// The settling limit is twice what a working protocol needs, so this allows only half of it.
+fn Simulator.expect_to_settle(edit self, wiring: Wiring, cut: Set<Int>) {
+  expect @wait(@settling_limit() / 2 + 1) is not none
+  expect model.observed(@snapshot()) == model.expected(wiring, cut)
+}
+
+fn Simulator.cut_off(edit self, id: SwitchId, wiring: Wiring, edit cut: Set<Int>) {
+  for at, one in wiring.cables {
+    if one.a.switch_id != id and one.b.switch_id != id { continue }
+    @set_cable(one.a, false)
+    cut.add(at)
+  }
+}
+
+// The age limit grows past 20 switches, and a lost root's rumor has many loops to go round.
+fn lose_roots(seed: u32, count: Size, reach: Size, costs: [election.CableCost]) {
+  var rng = random.new(seed), cut = Set<Int>()
+  wiring = mesh(edit rng, count, reach, costs)
+  heirs = wiring.switches.sorted()
+  var simulator = Simulator.power_on(wiring)
+  for id in heirs.filter(_ => rng.chance(0.5)) { simulator.replace_election(id) }
+  simulator.expect_to_settle(wiring, cut)
+
+  simulator.cut_off(heirs[0], wiring, edit cut)
+  simulator.expect_to_settle(wiring, cut)
+
+  // Each of these is lost while the rumor of the one before may still be going round.
+  for id in heirs[1..4] {
+    _ = simulator.wait(rng.below(count))
+    simulator.restart(heirs[rng.below(count)])
+    simulator.cut_off(id, wiring, edit cut)
+  }
+
+  simulator.expect_to_settle(wiring, cut)
+
+  for at in cut { simulator.set_cable(wiring.cables[at].b, true) }
+  simulator.expect_to_settle(wiring, Set())
+}
+
+type MeshSize = Int where 15 <= it <= 60
+
+test "a mesh that loses one root after another settles as the model does" (
+  seed: u32,
+  count: MeshSize,
+  is_thin: Bool,
+  is_dear: Bool,
+) {
+  lose_roots(seed, count, if is_thin { 2 } else { count }, if is_dear { dear_costs } else { [1] })
+}
+
+test "so does one of 200 switches, whether it's a chain of loops or a tangle" {
+  set_time_limit(120s)
+  lose_roots(1, 200, reach: each(1, 200), costs: [1, 2, 19])
+}
+
+test "the settling limit is 6 times the age limit and 60 seconds more" {
+  (count, limit) = each((1, 180), (20, 180), (21, 186), (100, 660))
+  expect Simulator.power_on(chain(count)).settling_limit() == limit
+}
+
 test "only the replaced switches ask, and their answers are obeyed" {
   var simulator = Simulator.power_on(chain(3)), askers = Set<Int>()
   simulator.replace_election(2)
