@@ -80,9 +80,14 @@ test "a cut wakes the spare link, and a repair blocks it again" {
   expect idle_ports(simulator.snapshot()) == "3:2"
 }
 
-test "repairing a whole cable changes nothing" {
+test "repairing a whole cable changes nothing, and nor does cutting a cut one" {
   var simulator = settled(ring(4))
   simulator.set_cable(end(1, 2), true)
+  expect simulator.settle() == 0
+
+  simulator.set_cable(end(1, 2), false)
+  _ = simulator.settle()
+  simulator.set_cable(end(2, 1), false)
   expect simulator.settle() == 0
 }
 
@@ -100,6 +105,41 @@ test "a ring that loses its root believes in it until the hellos are too old" {
   expect simulator.snapshot().switches[1..].all(switch => switch.root != 0)
   _ = simulator.settle()
   expect simulator.snapshot().switches.map(switch => switch.root) == [0, 1, 1, 1]
+}
+
+fn Simulator.heard_at(self, switch_at: Size, port_at: Size) -> election.Hello? {
+  @snapshot().switches[switch_at].ports[port_at].view.heard
+}
+
+// Switch 2 sends just one hello to switch 1, in the first second, and then makes that its root
+// port.
+test "a port keeps a hello that's no longer sent, for 20 seconds or as many as there are switches" {
+  (count, max_age) = each((2, 20), (20, 20), (21, 21), (50, 50))
+  var simulator = Simulator.power_on(chain(count))
+  _ = simulator.wait(1)
+  for _ in 0..max_age {
+    _ = simulator.wait(1)
+    expect simulator.heard_at(0, 0)
+      == election.Hello { root: 2, cost: 0, sender: 2, sender_port: 1 }
+  }
+
+  _ = simulator.wait(1)
+  expect simulator.heard_at(0, 0) is none
+}
+
+// Switch 3 passes on the root's first hello in the next second, and then blocks that port.
+test "a hello's age counts from when its root sent it" {
+  var simulator = Simulator.power_on(ring(3))
+  _ = simulator.wait(21)
+  expect simulator.heard_at(1, 1) == election.Hello { root: 1, cost: 1, sender: 3, sender_port: 1 }
+  _ = simulator.wait(1)
+  expect simulator.heard_at(1, 1) is none
+}
+
+test "a network hasn't settled while a hello is still aging, though every port forwards" {
+  var simulator = Simulator.power_on(chain(50))
+  expect simulator.wait(40) is none and idle_ports(simulator.snapshot()) == ""
+  expect simulator.settle() == 12
 }
 
 test "a restart stops a switch's links for a while, and leaves a cut cable cut" {
