@@ -111,6 +111,21 @@ test "a network that's cut in two has two roots, and loses frames between them" 
   })
 }
 
+// With 60 switches, the rumor of switch 1 goes round the triangle for longer than a port waits.
+test "a frame can go round a loop before the network has settled, and is reported" with scenarios {
+  with_tool(() => {
+    ids = List.filled_by(60, at => "{at + 1}").join(" ")
+    cables = "cable 1:1 2:3\ncable 2:2 3:1\ncable 3:2 4:1\ncable 4:2 2:1"
+    input = "switch {ids}\n{cables}\ncut 1:1, wait 40, send 2 3\nsend 2 3"
+    result = run_command("--new 2", input: input)
+    expect result.exit_code == 0
+    expect result.stdout.lines().filter(line => line.contains("the frame")) == [
+      "  the frame from 2 to 3 arrived; its copies crossed 3 cables, and went round a loop",
+      "  the frame from 2 to 3 arrived; its copies crossed 2 cables",
+    ]
+  })
+}
+
 fn refused(message: Str) -> CommandResult {
   CommandResult { exit_code: 2, stderr: "switches: {message}\n" }
 }

@@ -4,6 +4,7 @@ import ./election
 import ./helpers {
   DrawnCable, SmallId, cable, chain, dear_costs, drawn_wiring, end, idle_ports, mesh, ring,
 }
+import ./mistakes
 import ./model
 import ./spanning_tree
 
@@ -348,4 +349,48 @@ test "addresses last while the tree does, and a restart clears them" {
   expect simulator.snapshot().switches[0].addresses.size == 1
   simulator.restart(1)
   expect simulator.snapshot().switches[0].addresses.is_empty()
+}
+
+fn Simulator.knows_addresses(self) -> Bool {
+  @snapshot().switches.any(switch => not switch.addresses.is_empty())
+}
+
+test "addresses are forgotten when a port stops forwarding, and again when one starts" {
+  var simulator = settled(chain(3))
+  _ = simulator.send(1, 2)
+  simulator.set_cable(end(2, 2), false)
+  expect not simulator.knows_addresses()
+
+  simulator.set_cable(end(2, 2), true)
+  _ = simulator.send(1, 2)
+  _ = simulator.wait(30)
+  expect simulator.knows_addresses()
+  _ = simulator.wait(1)
+  expect not simulator.knows_addresses()
+}
+
+test "and when any switch restarts, even one with no cables" {
+  var wiring = chain(2)
+  wiring.switches.push(9)
+  var simulator = settled(wiring)
+  _ = simulator.send(1, 2)
+  expect simulator.knows_addresses()
+  simulator.restart(9)
+  expect not simulator.knows_addresses()
+}
+
+test "a frame is flooded only as far as a switch that has learned its address" {
+  var wiring = chain(4)
+  wiring.switches.push(5)
+  wiring.cables.push(cable(end(2, 3), end(5, 1)))
+  var simulator = settled(wiring)
+  expect simulator.send(4, 1) == arrived_over(4)
+  expect simulator.send(1, 4) == arrived_over(3)
+}
+
+test "where no port is blocked, a frame reaches a switch twice, and still comes to an end" {
+  var simulator = Simulator.power_on(ring(4))
+  for id in 1..=4 { simulator.replace_election(id) }
+  _ = simulator.run(100, (id, ports) => mistakes.elect(:never_block, id, ports))
+  expect simulator.send(1, 3) == Delivery { has_arrived: true, has_looped: true, cables: 4 }
 }
