@@ -111,6 +111,32 @@ test "a network that's cut in two has two roots, and loses frames between them" 
   })
 }
 
+const repaired_story = """
+  Step 2, cut 1:1: settled after 1 s
+    root 1: 1
+    root 2: 2
+    cut: 1:1-2:1
+  Step 3, repair 2:1, wait 30, send 1 2: settled after 1 s
+    root 1: 1 2
+    forwarding: 1:1-2:1
+    the frame from 1 to 2 was lost; its copies crossed 0 cables
+  Step 4, repair 1:1: already settled
+    the same tree
+  Step 5, restart 2, wait 31, send 1 2: already settled
+    the same tree
+    the frame from 1 to 2 arrived; its copies crossed 1 cable
+    switch 2 has learned 1 on port 1
+
+  """
+
+test "a repaired cable carries frames again, once its ports have waited" with scenarios {
+  with_tool(() => {
+    events = "cut 1:1\nrepair 2:1, wait 30, send 1 2\nrepair 1:1\nrestart 2, wait 31, send 1 2"
+    result = run_command("", input: "switch 1 2\ncable 1:1 2:1\n{events}")
+    expect result.exit_code == 0 and result.stdout.contains(repaired_story)
+  })
+}
+
 // With 60 switches, the rumor of switch 1 goes round the triangle for longer than a port waits.
 test "a frame can go round a loop before the network has settled, and is reported" with scenarios {
   with_tool(() => {
