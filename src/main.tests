@@ -77,6 +77,46 @@ test "skipping the tie-breakers shows once the switch with the tie is new" with 
   })
 }
 
+// Switches 2 and 3 each have a cable of their own to the root, and a crossed pair that costs more.
+// Each one's tie only matters while its own cable is cut.
+const late_ties = """
+  switch 1 2 3
+  cable 1:1 2:1
+  cable 1:2 2:3 cost 4
+  cable 1:3 2:2 cost 4
+  cable 1:4 3:1
+  cable 1:5 3:3 cost 4
+  cable 1:6 3:2 cost 4
+  cut 3:1
+  cut 2:1
+  repair 2:1, repair 3:1
+  """
+
+const late_difference = """
+  With 1 new: the same ports as the old; a sound tree after every step
+  With 1 to 2 new: port 2:2 differs at step 3; a sound tree after every step
+  With all new: port 3:2 differs at step 2; a sound tree after every step
+
+  The first differing port is 2:2, after step 3.
+    With all old: it's blocked and blocking, because
+      - port 3 beats port 2 as the way to the root: both cost 4, and sending port 2 is lower than 3
+      - the hello from 1:3 beats its own: cost 0 is lower than cost 4
+    With 1 to 2 new: it's the root port and forwarding, but by the rules it's blocked, because
+      - port 3 beats port 2 as the way to the root: both cost 4, and sending port 2 is lower than 3
+      - the hello from 1:3 beats its own: cost 0 is lower than cost 4
+    With 1 to 2 new, these break the rules:
+      - switch 2 makes port 2 the root port, where by the rules it's blocked
+
+  """
+
+test "a port is explained from the first mix that differs, at the step where it does"
+    with scenarios {
+  with_tool(() => {
+    result = run_command("--mistake skip-tie-breaks", input: late_ties)
+    expect result.exit_code == 1 and result.stdout.ends_with(late_difference)
+  })
+}
+
 test "never blocking makes a loop" with scenarios {
   with_tool(() => {
     result = run_command("square.net --mistake never-block")

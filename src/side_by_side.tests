@@ -1,3 +1,6 @@
+import ./helpers { chain, settled_network }
+import ./simulator { Simulators }
+
 const pair = "switch 1 2\ncable 1:1 2:1"
 
 fn findings(decide: nonblocking fn(SwitchId, List<PortView>) -> Decision) -> Findings {
@@ -28,4 +31,38 @@ test "switches that outbid each other forever are reported, and don't hang the c
 
   expect not found.has_passed
   expect found.text.contains("With all new: port 2:1 differs at step 1; step 1 never settles\n")
+}
+
+// The old network is played first, so it's the one that gets these answers.
+test "a breach in the old network fails, even if every mix is sound and has the same ports" {
+  var broken = settled_network(chain(2))
+  broken.switches[1].root = 2
+  Simulators.snapshot.answer_next(broken)
+  found = findings(election.elect)
+  expect not found.has_passed
+  expect found.text.ends_with("""
+    With all old: after step 1, switch 2 has root 2 in place of 1
+    With 1 new: the same ports as the old; a sound tree after every step
+    With all new: the same ports as the old; a sound tree after every step
+
+    """)
+}
+
+test "so does an old network that never settles" {
+  Simulators.run.answer_next(:ok(none))
+  found = run(scenario.parse(pair), [], election.elect)
+  expect not found.has_passed and found.text.starts_with("Step 1, power on: never settled\n")
+  expect found.text.ends_with("With all old: step 1 never settles\n")
+}
+
+test "a needed link that a new switch blocks is reported as a split" {
+  found = findings((id, ports) => {
+    Decision { ..election.elect(id, ports), roles: [election.Role.blocked] }
+  })
+
+  expect not found.has_passed
+  expect found.text.contains(
+    "With 1 new: port 1:1 differs at step 1; "
+      + "after step 1, no forwarding links join the switches of cable 1:1-2:1\n"
+  )
 }
