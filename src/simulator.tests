@@ -54,7 +54,7 @@ test "the root is heard all round a ring that's longer than the usual age limit"
 }
 
 test "a spare cable at the end of a long chain is blocked" {
-  count = each(19, 20, 21, 50)
+  count = each(19, 20, 21, 50, 1000)
   var wiring = chain(count)
   wiring.cables.push(cable(end(count, 8), end(count, 9)))
   expect idle_ports(settled(wiring).snapshot()) == "{count}:9"
