@@ -2,6 +2,7 @@
 // trusts neither election.
 import ./election { SwitchId }
 import ./network { End, Network }
+import ./shape
 
 pub type Fault =
   | has_loop(End, End)  // the link that closes it
@@ -42,6 +43,8 @@ fn Groups.join(edit self, a: Size, b: Size) -> Bool {
 }
 
 pub fn first_fault(network: Network) -> Fault? {
+  require shape.check(network)
+
   cables = network.cables().filter(place => network.port(place).view.is_up)
   var parts = Groups.new(network.switches.size), trees = Groups.new(network.switches.size)
   for near in cables {

@@ -2,17 +2,7 @@
 // any network that has settled. Nothing here runs. Switches are named by their positions.
 import ./election { obeys_rules }
 import ./network { Network, Place, Port, Switch }
-
-spec fn has_port(network: Network, place: Place) -> Bool {
-  place.switch_at < network.switches.size
-    and place.port_at < network.switches[place.switch_at].ports.size
-}
-
-spec fn port_at(network: Network, place: Place) -> Port {
-  require has_port(network, place)
-
-  network.switches[place.switch_at].ports[place.port_at]
-}
+import ./shape { has_port, port_at }
 
 // The port's cable has two ends, which agree on whether it's cut. The port holds just what the far
 // end is sending, and has finished waiting to forward.
