@@ -16,6 +16,7 @@
 ## Other rules
 - The port that's explained comes from the first mix that differs, which is the one with the fewest new switches.
 - Two ports differ if their roles or their states do. A different cost alone, or a different time to settle, isn't a difference.
+- A settled network also fails the run if a switch's decision isn't the one that the rules give, or a port holds a stale hello or is still waiting. With `--mistake` that's only asked of the old network, and the mixes just need a sound tree and the same ports.
 - Switches are replaced from the lowest identifier up. The step-by-step story is always the old network's.
 - A hello's age counts from when its root sent it. It's dropped after 20 seconds, or after as many seconds as there are switches if that's more, so that a long chain still hears its root.
 - A step that's still changing after 6 times that age and 60 seconds more is reported as never settling.

@@ -1,6 +1,7 @@
 // Finds where two plays of one scenario part ways, and where one breaks a rule.
 import ./audit { Fault }
 import ./network { Network, Place, Port }
+import ./rest { Lapse }
 import ./trial { Outcome }
 
 pub data Difference { step_at: Size, place: Place }
@@ -70,21 +71,29 @@ pub fn first_difference(olds: [Outcome], others: [Outcome]) -> Difference? {
   none
 }
 
-pub type Breach = never_settled(step_at: Size) | unsound(step_at: Size, Fault)
+pub type Breach =
+  | never_settled(step_at: Size)
+  | unsound(step_at: Size, Fault)
+  | lapsed(step_at: Size, Lapse)
 
 pub Breach is Shown {
   fn text(self) -> Text {
     match self {
       :never_settled(at) => "step {at + 1} never settles"
       :unsound(at, fault) => "after step {at + 1}, {fault}"
+      :lapsed(at, lapse) => "after step {at + 1}, {lapse}"
     }
   }
 }
 
-pub fn first_breach(outcomes: [Outcome]) -> Breach? {
+// Switches that make a mistake on purpose break the election's rules, so with `has_mistake` a sound
+// tree is enough.
+pub fn first_breach(outcomes: [Outcome], has_mistake: Bool = false) -> Breach? {
   for at, outcome in outcomes {
     if outcome.seconds is none { return :never_settled(at) }
     if audit.first_fault(outcome.network) is some(fault) { return :unsound(at, fault) }
+    if has_mistake { continue }
+    if rest.first_lapse(outcome.network) is some(lapse) { return :lapsed(at, lapse) }
   }
 
   none

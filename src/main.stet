@@ -34,8 +34,12 @@ fn run(options: Options) -> u8 {
     fail Failure { message: "--new: there's no switch {e.id}" }
   }
 
-  findings =
-    side_by_side.run(lesson, mixes, (id, ports) => mistakes.elect(options.mistake, id, ports))
+  findings = side_by_side.run(
+    lesson,
+    mixes,
+    (id, ports) => mistakes.elect(options.mistake, id, ports),
+    has_mistake: options.mistake is not none,
+  )
   io.with_stdout(add => add(findings.text)) catch e {
     fail Failure { message: "the output is incomplete: {e}" }
   }

@@ -20,10 +20,12 @@ fn explained(found: Difference, olds: [Outcome], mix: Mix, outcomes: [Outcome]) 
     + explain.difference(old_network, mix.name, outcomes[found.step_at].network, found.place)
 }
 
+// `has_mistake` says that `decide` is meant to break the election's rules.
 pub fn run(
   lesson: Scenario,
   mixes: [Mix],
   decide: nonblocking fn(SwitchId, List<PortView>) -> Decision,
+  has_mistake: Bool = false,
 ) -> Findings {
   olds = trial.play(lesson, [], decide)
   old_breach = compare.first_breach(olds)
@@ -32,7 +34,7 @@ pub fn run(
 
   for mix in mixes {
     outcomes = trial.play(lesson, mix.replaced, decide)
-    breach = compare.first_breach(outcomes)
+    breach = compare.first_breach(outcomes, has_mistake)
     difference = compare.first_difference(olds, outcomes)
     likeness = if difference is some(found) {
       "port {olds[found.step_at].network.end(found.place)} differs at step {found.step_at + 1}"

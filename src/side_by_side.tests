@@ -66,3 +66,32 @@ test "a needed link that a new switch blocks is reported as a split" {
       + "after step 1, no forwarding links join the switches of cable 1:1-2:1\n"
   )
 }
+
+test "a wrong cost fails, though it leaves the same tree, unless it's a mistake made on purpose" {
+  has_mistake = each(false, true)
+  found = run(scenario.parse(pair), lineup.mixes([1, 2], []), (id, ports) => {
+    right = election.elect(id, ports)
+    Decision { ..right, cost: 2 * right.cost }
+  }, has_mistake)
+
+  expect found.has_passed == has_mistake
+  expect has_mistake
+    or found.text.ends_with(
+      "With all new: the same ports as the old; after step 1, switch 2 breaks the rules of the election\n"
+    )
+}
+
+test "the old network has to come to rest, even if the new switches make a mistake" {
+  var restless = settled_network(chain(2))
+  restless.switches[0].ports[0].view.heard = election.Hello {
+    root: 2,
+    cost: 0,
+    sender: 2,
+    sender_port: 1,
+  }
+
+  Simulators.snapshot.answer_next(restless)
+  found = run(scenario.parse(pair), [], election.elect, has_mistake: each(false, true))
+  expect not found.has_passed
+  expect found.text.ends_with("With all old: after step 1, port 1:2 hasn't come to rest\n")
+}

@@ -6,7 +6,7 @@ import ./helpers {
 }
 import ./mistakes
 import ./model
-import ./spanning_tree
+import ./rest
 
 fn Simulator.wait(edit self, seconds: Size) -> Size? { @run(seconds, election.elect) }
 
@@ -212,7 +212,7 @@ test "old and mixed networks keep in step and settle as the model does, whatever
   upsets: List<Upset>,
 ) {
   rests = settle_in_step(drawn_wiring(drawn), replaced.map(id => id), upsets)
-  claim every network in rests { spanning_tree.is_settled(network) }
+  claim every network in rests { rest.is_settled(network) }
 }
 
 test "so they do with the dearest cables, and any identifiers and port numbers" (
@@ -222,7 +222,7 @@ test "so they do with the dearest cables, and any identifiers and port numbers" 
   var rng = random.new(seed)
   wiring = mesh(edit rng, 8, reach: 4, costs: dear_costs)
   rests = settle_in_step(wiring, wiring.switches.filter(_ => rng.chance(0.5)), upsets)
-  claim every network in rests { spanning_tree.is_settled(network) }
+  claim every network in rests { rest.is_settled(network) }
 }
 
 test "old and new switches take the cheaper path, whichever bit of its cost makes it so" {

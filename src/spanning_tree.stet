@@ -1,44 +1,8 @@
 // Proofs that the election's rules, which each switch follows alone, add up to a spanning tree in
 // any network that has settled. Nothing here runs. Switches are named by their positions.
-import ./election { obeys_rules }
-import ./network { Network, Place, Port, Switch }
+import ./network { Network, Place }
+import ./rest { is_settled }
 import ./shape { has_port, port_at }
-
-// The port's cable has two ends, which agree on whether it's cut. The port holds just what the far
-// end is sending, and has finished waiting to forward.
-spec fn is_at_rest(network: Network, switch_at: Int, at: Int, id: Int, port: Port) -> Bool {
-  if not has_port(network, port.far) { return false }
-  neighbor = network.switches[port.far.switch_at]
-  far = port_at(network, port.far)
-  holds_what_is_sent = match port.view.heard {
-    none => far.role != :designated
-    some(hello) => far.role == :designated
-      and (hello.root, hello.cost) == (neighbor.root, neighbor.cost)
-      and (hello.sender, hello.sender_port) == (neighbor.id, far.view.number)
-  }
-
-  (far.far.switch_at, far.far.port_at) == (switch_at, at)
-    and (neighbor.id, far.view.number) != (id, port.view.number)
-    and far.view.is_up == port.view.is_up
-    and holds_what_is_sent
-    and (port.state == :forwarding) == (port.role is :root | :designated)
-}
-
-spec fn is_obedient(switch: Switch) -> Bool {
-  views = switch.ports.map(port => port.view)
-  obeys_rules(switch.id, views, switch.root, switch.cost, switch.ports.map(port => port.role))
-}
-
-// What the proofs assume. The tests check that the simulator does come to rest like this.
-pub spec fn is_settled(network: Network) -> Bool {
-  every switch_at, switch in network.switches {
-    is_obedient(switch)
-      and (every at, port in switch.ports { is_at_rest(network, switch_at, at, switch.id, port) })
-      and every other_at, other in network.switches {
-        if other.id == switch.id { other_at == switch_at }
-      }
-  }
-}
 
 // A walk is the ports that it leaves its switches by. This one keeps to uncut cables.
 spec fn is_walk(network: Network, from: Int, walk: [Place], to: Int) -> Bool {
