@@ -3,25 +3,9 @@
 import ./network { Network, Place }
 import ./rest { is_settled }
 import ./shape { has_port, port_at }
-
-// A walk is the ports that it leaves its switches by. This one keeps to uncut cables.
-spec fn is_walk(network: Network, from: Int, walk: [Place], to: Int) -> Bool {
-  first = walk.first() else return from == to and 0 <= to < network.switches.size
-  has_port(network, first)
-    and first.switch_at == from
-    and port_at(network, first).view.is_up
-    and is_walk(network, port_at(network, first).far.switch_at, walk[1..], to)
-}
-
-spec fn forwards(network: Network, place: Place) -> Bool {
-  has_port(network, place)
-    and has_port(network, port_at(network, place).far)
-    and port_at(network, place).state == :forwarding
-    and port_at(network, port_at(network, place).far).state == :forwarding
-}
-
-spec fn is_forwarding_walk(network: Network, from: Int, walk: [Place], to: Int) -> Bool {
-  is_walk(network, from, walk, to) and every place in walk { forwards(network, place) }
+import ./walks {
+  Walk, are_linked, is_sound_tree, is_lowest_in_reach, forwards, is_forwarding_walk, is_one_way,
+  is_walk,
 }
 
 // What the rules mean for one uncut cable.
@@ -100,14 +84,6 @@ pub proof fn all_are_joined(network: Network, from: Size, walk: [Place], to: Siz
   the_root_is_reached(network, to)
 }
 
-// No cable is crossed in both directions. That's true of any walk round a loop, and rules out going
-// somewhere and coming back the same way.
-spec fn is_one_way(network: Network, walk: [Place]) -> Bool {
-  every a in walk {
-    has_port(network, a) and every b in walk { b != port_at(network, a).far }
-  }
-}
-
 // Once a walk has gone away from the root it can't turn toward it, since the only way there is the
 // root port that it came in by. So if it starts away, its cost only rises, and if it ends toward
 // the root, its cost has only fallen.
@@ -139,4 +115,64 @@ pub proof fn there_is_no_loop(network: Network, from: Size, walk: [Place], to: S
 
   up_then_down(network, from, walk, to)
   across_a_cable(network, walk[walk.size - 1])
+}
+
+proof fn cabled_switches_are_linked(network: Network, from: Size, walk: [Place], to: Size) {
+  require is_settled(network), shape.is_well_formed(network), is_walk(network, from, walk, to)
+
+  claim are_linked(network, from, to)
+
+  all_are_joined(network, from, walk, to)
+  root = position_of_root(network, from)
+  walks.up_and_down_again(network, from, way_up(network, from), root, way_up(network, to), to)
+}
+
+proof fn the_root_is_lowest_in_reach(network: Network, from: Size) {
+  require is_settled(network), from < network.switches.size
+
+  claim is_lowest_in_reach(network, from, network.switches[from].root)
+
+  the_root_is_reached(network, from)
+  walks.cabled_by(network, from, way_up(network, from), position_of_root(network, from))
+  prove every to, switch in network.switches {
+    every walk: Walk {
+      if is_walk(network, from, walk.places, to) { network.switches[from].root <= switch.id }
+    }
+  } by {
+    the_root_is_lowest(network, from, walk.places, to)
+  }
+}
+
+// **All three together,** in the terms that audit.stet checks.
+pub proof fn a_settled_network_is_a_sound_tree(network: Network) {
+  require is_settled(network), shape.is_well_formed(network)
+
+  claim is_sound_tree(network)
+
+  count = network.switches.size
+  prove every from in 0..count {
+    every walk: Walk {
+      if is_forwarding_walk(network, from, walk.places, from) and is_one_way(network, walk.places) {
+        walk.places.size == 0
+      }
+    }
+  } by {
+    if walk.places.size > 0 { there_is_no_loop(network, from, walk.places, from) }
+  }
+
+  prove every from in 0..count {
+    every to in 0..count {
+      every walk: Walk {
+        if is_walk(network, from, walk.places, to) { are_linked(network, from, to) }
+      }
+    }
+  } by {
+    cabled_switches_are_linked(network, from, walk.places, to)
+  }
+
+  prove every from, switch in network.switches {
+    is_lowest_in_reach(network, from, switch.root)
+  } by {
+    the_root_is_lowest_in_reach(network, from)
+  }
 }
