@@ -1,6 +1,7 @@
 // Checks a settled network against the rules of a spanning tree. It looks at the whole map, and
 // trusts neither election.
 import ./election { SwitchId }
+import ./groups { Groups }
 import ./network { End, Network }
 import ./shape
 
@@ -17,29 +18,6 @@ pub Fault is Shown {
       :wrong_root(id, chosen, lowest) => "switch {id} has root {chosen} in place of {lowest}"
     }
   }
-}
-
-// Groups of switches, by position. Each group is led by its first, which has the lowest identifier.
-type Groups { parents: List<Size> }
-
-fn Groups.new(count: Size) -> Groups { Groups { parents: List.filled_by(count, at => at) } }
-
-fn Groups.leader(edit self, member: Size) -> Size {
-  var at = member
-  while @parents[at] != at {
-    @parents[at] = @parents[@parents[at]]
-    at = @parents[at]
-  }
-
-  at
-}
-
-// Returns false if the two were already in one group.
-fn Groups.join(edit self, a: Size, b: Size) -> Bool {
-  first = @leader(a)
-  second = @leader(b)
-  @parents[max(first, second)] = min(first, second)
-  first != second
 }
 
 pub fn first_fault(network: Network) -> Fault? {
