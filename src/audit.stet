@@ -1,9 +1,16 @@
 // Checks a settled network against the rules of a spanning tree. It looks at the whole map, and
 // trusts neither election.
+part audit_proofs
+
 import ./election { SwitchId }
 import ./groups { Groups }
-import ./network { End, Network }
-import ./shape
+import ./network { End, Network, Place, are_in_order, comes_before }
+import ./routes { are_grouped, is_among, is_forest, is_route, is_uncut, leads }
+import ./shape { is_well_formed }
+import ./walks {
+  Walk, are_cabled, are_linked, far_end, forwards, has_lowest_roots, has_no_loop, has_no_split,
+  is_forwarding_walk, is_one_way, is_sound_tree, is_walk,
+}
 
 pub type Fault =
   | has_loop(End, End)  // the link that closes it
@@ -23,17 +30,42 @@ pub Fault is Shown {
 pub fn first_fault(network: Network) -> Fault? {
   require shape.check(network)
 
+  // It passes just the sound trees, and a fault that it reports is of a rule that's really broken.
+  claim match result {
+    none => is_sound_tree(network)
+    some(:has_loop(_, _)) => not has_no_loop(network)
+    some(:is_split(_, _)) => not has_no_split(network)
+    some(:wrong_root(_, _, _)) => not has_lowest_roots(network)
+  }
+
   cables = network.cables().filter(place => network.port(place).view.is_up)
+  prove are_the_cables(network, cables)
   var parts = Groups.new(network.switches.size), trees = Groups.new(network.switches.size)
-  for near in cables {
+  spec var links: [Place] = []
+  proof routes.each_is_alone_at_first(network, parts.leaders)
+  proof routes.each_is_alone_at_first(network, trees.leaders)
+  for at, near in cables {
+    invariant are_grouped(network, cables[..at], parts.leaders)
+    invariant are_grouped(network, links, trees.leaders) and is_forest(network, links)
+    invariant are_those_that_forward(network, links, cables[..at])
+
     far = network.port(near).far
+    proof the_next_cable(network, cables, at, links, parts.leaders, trees.leaders)
     _ = parts.join(near.switch_at, far.switch_at)
     if network.forwards(near) and not trees.join(near.switch_at, far.switch_at) {
       return :has_loop(network.end(near), network.end(far))
     }
+
+    spec links = if forwards(network, near) { links + [near] } else { links }
   }
 
-  for near in cables {
+  proof the_groups_decide(network, cables, links, parts.leaders, trees.leaders)
+  spec tree_leaders = trees.leaders
+  spec part_leaders = parts.leaders
+  for at, near in cables {
+    invariant trees.leaders == tree_leaders
+    invariant every place in cables[..at] { is_inside(network, tree_leaders, place) }
+
     far = network.port(near).far
     if trees.leader(near.switch_at) != trees.leader(far.switch_at) {
       return :is_split(network.end(near), network.end(far))
@@ -41,6 +73,11 @@ pub fn first_fault(network: Network) -> Fault? {
   }
 
   for at, switch in network.switches {
+    invariant parts.leaders == part_leaders
+    invariant every done in 0..at {
+      network.switches[done].root == network.switches[part_leaders[done]].id
+    }
+
     lowest = network.switches[parts.leader(at)].id
     if switch.root != lowest { return :wrong_root(switch.id, switch.root, lowest) }
   }

@@ -1,5 +1,6 @@
 // How a network is wired, and what its switches and ports are doing at one moment.
 import ./election { CableCost, Decision, PathCost, PortNumber, PortView, Role, SwitchId }
+import ./shape { has_port }
 
 // A port as people name it. 3:1 is port 1 of switch 3.
 pub data End { switch_id: SwitchId, port: PortNumber }
@@ -48,11 +49,37 @@ pub fn Network.end(self, place: Place) -> End {
   End { switch_id: @switches[place.switch_at].id, port: @port(place).view.number }
 }
 
+pub spec fn comes_before(a: Place, b: Place) -> Bool {
+  (a.switch_at, a.port_at) < (b.switch_at, b.port_at)
+}
+
+pub spec fn are_in_order(places: [Place]) -> Bool {
+  every a in 0..places.size {
+    every b in 0..a { comes_before(places[b], places[a]) }
+  }
+}
+
 // Returns every port's place, by switch and then by port.
 pub fn Network.places(self) -> List<Place> {
+  claim every place: Place { result.has(place) == has_port(self, place) }
+  claim are_in_order(result)
+
   var places = List<Place>()
   for switch_at, switch in @switches {
-    for port_at in 0..switch.ports.size { places.push(Place { switch_at, port_at }) }
+    invariant are_in_order(places)
+    invariant every place: Place {
+      places.has(place) == (has_port(self, place) and place.switch_at < switch_at)
+    }
+
+    for port_at in 0..switch.ports.size {
+      invariant are_in_order(places)
+      invariant every place: Place {
+        places.has(place)
+          == (has_port(self, place) and (place.switch_at, place.port_at) < (switch_at, port_at))
+      }
+
+      places.push(Place { switch_at, port_at })
+    }
   }
 
   places
@@ -60,6 +87,13 @@ pub fn Network.places(self) -> List<Place> {
 
 // Returns the lower end of each cable.
 pub fn Network.cables(self) -> List<Place> {
+  claim every place: Place {
+    result.has(place)
+      == (has_port(self, place) and comes_before(place, shape.port_at(self, place).far))
+  }
+
+  claim are_in_order(result)
+
   @places().filter(place => {
     far = @port(place).far
     (place.switch_at, place.port_at) < (far.switch_at, far.port_at)

@@ -75,7 +75,7 @@ pub spec fn is_uncut(network: Network, place: Place) -> Bool {
 }
 
 // No link leaves its group.
-spec fn are_closed(network: Network, links: [Place], leaders: [Size]) -> Bool {
+pub spec fn are_closed(network: Network, links: [Place], leaders: [Size]) -> Bool {
   is_well_formed(network) and leaders.size == network.switches.size and every link in links {
     is_uncut(network, link) and leaders[link.switch_at] == leaders[far_end(network, link).switch_at]
   }
@@ -98,7 +98,7 @@ pub proof fn each_is_alone_at_first(network: Network, leaders: [Size]) {
   }
 }
 
-proof fn a_route_stays_in_its_group(
+pub proof fn a_route_stays_in_its_group(
   network: Network,
   links: [Place],
   leaders: [Size],

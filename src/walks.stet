@@ -116,7 +116,9 @@ pub proof fn and_back_again(network: Network, from: Int, walk: [Place], to: Int)
 
   claim is_walk(network, to, way_back(network, walk), from)
   claim every place in walk {
-    has_port(network, place) and far_end(network, far_end(network, place)) == place
+    has_port(network, place)
+      and port_at(network, place).view.is_up
+      and far_end(network, far_end(network, place)) == place
   }
 
   if walk.first() is some(step) {
