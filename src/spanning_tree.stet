@@ -9,7 +9,7 @@ import ./walks {
 }
 
 // What the rules mean for one uncut cable.
-proof fn across_a_cable(network: Network, place: Place) {
+pub proof fn across_a_cable(network: Network, place: Place) {
   require is_settled(network), has_port(network, place), port_at(network, place).view.is_up
 
   spec port = port_at(network, place)
