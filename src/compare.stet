@@ -3,6 +3,7 @@ import ./audit { Fault }
 import ./network { Network, Place, Port }
 import ./rest { Lapse }
 import ./trial { Outcome }
+import ./walks
 
 pub data Difference { step_at: Size, place: Place }
 
@@ -49,8 +50,15 @@ fn first_differing_port(a: Network, b: Network) -> Place? {
   none
 }
 
+pub spec fn agree_throughout(olds: [Outcome], others: [Outcome]) -> Bool {
+  olds.size == others.size
+    and every at, outcome in olds { agree(outcome.network, others[at].network) }
+}
+
 pub fn first_difference(olds: [Outcome], others: [Outcome]) -> Difference? {
   require olds.size == others.size
+
+  claim (result is none) == agree_throughout(olds, others)
 
   // No difference is missed, and the one that's found is real and is the first.
   claim every at in 0..(result?.step_at else olds.size) {
@@ -86,9 +94,18 @@ pub Breach is Shown {
   }
 }
 
+// The step came to an end on a sound tree, and unless a mistake was asked for, at rest.
+pub spec fn keeps_the_rules(outcome: Outcome, has_mistake: Bool) -> Bool {
+  outcome.seconds is not none
+    and walks.is_sound_tree(outcome.network)
+    and (has_mistake or rest.is_settled(outcome.network))
+}
+
 // Switches that make a mistake on purpose break the election's rules, so with `has_mistake` a sound
 // tree is enough.
 pub fn first_breach(outcomes: [Outcome], has_mistake: Bool = false) -> Breach? {
+  claim (result is none) == every outcome in outcomes { keeps_the_rules(outcome, has_mistake) }
+
   for at, outcome in outcomes {
     if outcome.seconds is none { return :never_settled(at) }
     if audit.first_fault(outcome.network) is some(fault) { return :unsound(at, fault) }

@@ -29,6 +29,15 @@ fn read_scenario(file: cli.File?) -> scenario.Scenario {
 }
 
 fn run(options: Options) -> u8 {
+  // The exit code is the verdict, and the rules are only relaxed if a mistake was asked for.
+  claim if succeeds {
+    last side_by_side.run returned found and (result == 0) == found.has_passed
+  }
+
+  claim before side_by_side.run(_, _, _, has_mistake) {
+    has_mistake == (options.mistake is not none)
+  }
+
   lesson = read_scenario(options.file)
   mixes = lineup.mixes(lesson.wiring.switches, options.chosen) catch e {
     fail Failure { message: "--new: there's no switch {e.id}" }

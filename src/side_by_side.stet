@@ -20,6 +20,11 @@ fn explained(found: Difference, olds: [Outcome], mix: Mix, outcomes: [Outcome]) 
     + explain.difference(old_network, mix.name, outcomes[found.step_at].network, found.place)
 }
 
+spec fn is_clean(olds: [Outcome], outcomes: [Outcome], has_mistake: Bool) -> Bool {
+  compare.agree_throughout(olds, outcomes)
+    and every outcome in outcomes { compare.keeps_the_rules(outcome, has_mistake) }
+}
+
 // `has_mistake` says that `decide` is meant to break the election's rules.
 pub fn run(
   lesson: Scenario,
@@ -27,12 +32,42 @@ pub fn run(
   decide: nonblocking fn(SwitchId, List<PortView>) -> Decision,
   has_mistake: Bool = false,
 ) -> Findings {
+  claim every mix in mixes {
+    any trial.play(_, replaced, _) returned _ { replaced == mix.replaced }
+  }
+
+  // It passes just when every play kept the rules, and no port differs from the old network's.
+  claim any trial.play(_, replaced, _) returned old_play {
+    replaced.is_empty()
+      and result.has_passed
+        == (is_clean(old_play, old_play, false)
+          and every trial.play(_, _, _) returned play { is_clean(old_play, play, has_mistake) })
+  }
+
+  // If a mix differs, one port is explained. It's the first difference of the first such mix, and
+  // both networks are shown as they stood at that step.
+  claim explain.difference.calls.size
+    == if compare.first_difference returned some(_) { 1 } else { 0 }
+  claim before compare.first_difference(_, _) {
+    if compare.first_difference returned some(_) { explain.difference called }
+  }
+
+  claim before explain.difference(old_network, _, other, place) {
+    last compare.first_difference(old_play, play) returned some(found)
+      and place == found.place
+      and old_network == old_play[found.step_at].network
+      and other == play[found.step_at].network
+  }
+
   olds = trial.play(lesson, [], decide)
   old_breach = compare.first_breach(olds)
   var text = "{report.story(lesson, olds)}\nWith all old: {soundness(old_breach)}\n"
   var has_passed = old_breach is none, explanation: Text? = none
 
   for mix in mixes {
+    invariant explain.difference.calls.size == if explanation is none { 0 } else { 1 }
+    invariant (explanation is not none) == (compare.first_difference returned some(_))
+
     outcomes = trial.play(lesson, mix.replaced, decide)
     breach = compare.first_breach(outcomes, has_mistake)
     difference = compare.first_difference(olds, outcomes)
