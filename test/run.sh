@@ -35,5 +35,13 @@ expect_text out 'With 2, 4 new: the same ports as the old'
 expect_exit 2 "$PROGRAM" missing
 expect_text err 'no such file or folder'
 
+expect_exit 2 "$PROGRAM" "$examples/square.net" --mistake nonsense
+expect_text err 'has to be one of count-hops, skip-tie-breaks, never-block'
+
+if [ -w /dev/full ]; then
+  expect_exit 2 sh -c '"$PROGRAM" "$1" > /dev/full' sh "$examples/square.net"
+  expect_text err 'the output is incomplete'
+fi
+
 expect_exit 0 "$PROGRAM" --help
 expect_text out usage
