@@ -29,8 +29,6 @@ proof fn no_neighbor_offers_less(network: Network, place: Place) {
   spec neighbor = network.switches[port.far.switch_at]
   claim switch.root == neighbor.root and switch.cost <= neighbor.cost + port.view.cable_cost
   claim if port.role == :root { switch.cost == neighbor.cost + port.view.cable_cost }
-
-  spanning_tree.across_a_cable(network, place)
 }
 
 // By induction on the way up in `a`, which `b` could have taken too.
@@ -42,7 +40,7 @@ proof fn neither_is_nearer(a: Network, b: Network, at: Size) {
 
   if a.switches[at].ports.find_where(port => port.role == :root) is some(port_at) {
     uplink = Place { switch_at: at, port_at }
-    no_neighbor_offers_less(a, uplink)
+    no_neighbor_offers_less(a, uplink)  // In `a`, that offer is the switch's cost.
     no_neighbor_offers_less(b, uplink)
     neither_is_nearer(a, b, a.switches[at].ports[port_at].far.switch_at)
   }

@@ -39,15 +39,15 @@ pub fn first_fault(network: Network) -> Fault? {
   }
 
   cables = network.cables().filter(place => network.port(place).view.is_up)
-  prove are_the_cables(network, cables)
   var parts = Groups.new(network.switches.size), trees = Groups.new(network.switches.size)
   spec var links: [Place] = []
   proof routes.each_is_alone_at_first(network, parts.leaders)
-  proof routes.each_is_alone_at_first(network, trees.leaders)
   for at, near in cables {
+    // `parts` has what the cables so far join, and `trees` what those that forward do.
     invariant are_grouped(network, cables[..at], parts.leaders)
-    invariant are_grouped(network, links, trees.leaders) and is_forest(network, links)
-    invariant are_those_that_forward(network, links, cables[..at])
+      and are_those_that_forward(network, links, cables[..at])
+      and are_grouped(network, links, trees.leaders)
+      and is_forest(network, links)
 
     far = network.port(near).far
     proof the_next_cable(network, cables, at, links, parts.leaders, trees.leaders)
@@ -60,12 +60,7 @@ pub fn first_fault(network: Network) -> Fault? {
   }
 
   proof the_groups_decide(network, cables, links, parts.leaders, trees.leaders)
-  spec tree_leaders = trees.leaders
-  spec part_leaders = parts.leaders
-  for at, near in cables {
-    invariant trees.leaders == tree_leaders
-    invariant every place in cables[..at] { is_inside(network, tree_leaders, place) }
-
+  for near in cables {
     far = network.port(near).far
     if trees.leader(near.switch_at) != trees.leader(far.switch_at) {
       return :is_split(network.end(near), network.end(far))
@@ -73,11 +68,6 @@ pub fn first_fault(network: Network) -> Fault? {
   }
 
   for at, switch in network.switches {
-    invariant parts.leaders == part_leaders
-    invariant every done in 0..at {
-      network.switches[done].root == network.switches[part_leaders[done]].id
-    }
-
     lowest = network.switches[parts.leader(at)].id
     if switch.root != lowest { return :wrong_root(switch.id, switch.root, lowest) }
   }

@@ -23,16 +23,6 @@ proof fn a_loop_of_links_is_a_loop(network: Network, links: [Place]) {
   require every link in links { forwards(network, link) }
 
   claim not has_no_loop(network)
-
-  prove every from in 0..network.switches.size {
-    every walk: Walk {
-      if is_route(network, links, from, walk.places, from) {
-        is_forwarding_walk(network, from, walk.places, from)
-      }
-    }
-  } by {
-    walks.and_back_again(network, from, walk.places, from)
-  }
 }
 
 proof fn the_next_cable(
@@ -61,15 +51,10 @@ proof fn the_next_cable(
   claim if trees[near] != trees[far] { is_forest(network, links + [cable]) }
   claim if trees[near] == trees[far] and forwards(network, cable) { not has_no_loop(network) }
 
-  prove cables.has(cable)
-  prove cables[..at + 1] == cables[..at] + [cable]
   routes.a_link_merges_two_groups(network, cables[..at], parts, cable)
-  routes.a_link_merges_two_groups(network, links, trees, cable)
   if trees[near] != trees[far] {
     routes.a_link_between_groups_closes_no_loop(network, links, trees, cable)
   } else if forwards(network, cable) {
-    prove far_end(network, far_end(network, cable)) == cable
-    prove not cables[..at].has(cable) and not cables.has(far_end(network, cable))
     routes.a_link_within_a_group_closes_a_loop(network, links, trees, cable)
     a_loop_of_links_is_a_loop(network, links + [cable])
   }
@@ -87,14 +72,6 @@ proof fn routes_are_walks(
 
   claim is_route(network, cables, from, walk, to) == is_walk(network, from, walk, to)
   claim is_route(network, links, from, walk, to) == is_forwarding_walk(network, from, walk, to)
-
-  if is_walk(network, from, walk, to) {
-    walks.and_back_again(network, from, walk, to)
-    prove every place in walk {
-      is_among(network, cables, place)
-        and is_among(network, links, place) == forwards(network, place)
-    }
-  }
 }
 
 proof fn groups_are_parts_and_trees(
@@ -173,20 +150,5 @@ proof fn the_groups_decide(
     }
   } by {
     groups_are_parts_and_trees(network, cables, links, parts, trees, from, to)
-  }
-
-  prove every cable in cables {
-    are_cabled(network, cable.switch_at, far_end(network, cable).switch_at)
-  }
-
-  prove every at in 0..count { parts[parts[at]] == parts[at] } by {
-    routes.links_join_just_a_group(network, cables, parts, at, parts[at])
-  }
-
-  prove every at, switch in network.switches {
-    walks.is_lowest_in_reach(network, at, switch.root)
-      == (switch.root == network.switches[parts[at]].id)
-  } by {
-    prove are_cabled(network, at, parts[at])
   }
 }

@@ -66,13 +66,7 @@ pub fn Network.places(self) -> List<Place> {
 
   var places = List<Place>()
   for switch_at, switch in @switches {
-    invariant are_in_order(places)
-    invariant every place: Place {
-      places.has(place) == (has_port(self, place) and place.switch_at < switch_at)
-    }
-
     for port_at in 0..switch.ports.size {
-      invariant are_in_order(places)
       invariant every place: Place {
         places.has(place)
           == (has_port(self, place) and (place.switch_at, place.port_at) < (switch_at, port_at))

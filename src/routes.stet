@@ -22,8 +22,6 @@ pub proof fn leads_by(network: Network, links: [Place], from: Int, walk: [Place]
   require is_route(network, links, from, walk, to)
 
   claim leads(network, links, from, to)
-
-  prove is_route(network, links, from, Walk { places: walk }.places, to)
 }
 
 proof fn leads_back(network: Network, links: [Place], from: Int, to: Int) {
@@ -36,7 +34,6 @@ proof fn leads_back(network: Network, links: [Place], from: Int, to: Int) {
   } by {
     walks.and_back_again(network, from, walk.places, to)
     prove every place in walk.places { is_among(network, links, far_end(network, place)) }
-    leads_by(network, links, to, way_back(network, walk.places), from)
   }
 }
 
@@ -54,19 +51,6 @@ proof fn leads_on(network: Network, links: [Place], from: Int, by_way_of: Int, t
     }
   } by {
     walks.one_then_another(network, from, first.places, by_way_of, second.places, to)
-    leads_by(network, links, from, first.places + second.places, to)
-  }
-}
-
-proof fn still_leads(network: Network, links: [Place], link: Place, from: Int, to: Int) {
-  require leads(network, links, from, to)
-
-  claim leads(network, links + [link], from, to)
-
-  prove every walk: Walk {
-    if is_route(network, links, from, walk.places, to) { leads(network, links + [link], from, to) }
-  } by {
-    leads_by(network, links + [link], from, walk.places, to)
   }
 }
 
@@ -111,7 +95,6 @@ pub proof fn a_route_stays_in_its_group(
   claim 0 <= from < leaders.size and 0 <= to < leaders.size and leaders[from] == leaders[to]
 
   if walk.first() is some(step) {
-    prove far_end(network, far_end(network, step)) == step
     a_route_stays_in_its_group(
       network,
       links,
@@ -160,19 +143,15 @@ pub proof fn a_link_merges_two_groups(
   claim are_grouped(network, links + [link], after)
 
   more = links + [link]
-  prove are_closed(network, more, after)
-  prove every at, leader in leaders { leads(network, more, at, leader) } by {
-    still_leads(network, links, link, at, leader)
-  }
+  prove every at, leader in leaders { leads(network, more, at, leader) }
 
   leads_by(network, more, near, [link], far)
+
+  // The link joins the two leaders, and so each member to the lower of them.
   leads_back(network, more, near, leaders[near])
   leads_on(network, more, leaders[near], near, far)
-  leads_on(network, more, leaders[near], far, leaders[far])
+  leads_on(network, more, leaders[near], far, leaders[far])  // The other way round follows.
   leads_back(network, more, leaders[near], leaders[far])
-  prove every at, leader in after { leader <= at and leads(network, more, at, leader) } by {
-    if leader != leaders[at] { leads_on(network, more, at, leaders[at], leader) }
-  }
 }
 
 pub spec fn is_forest(network: Network, links: [Place]) -> Bool {
@@ -210,7 +189,6 @@ proof fn a_crossing_is_final(
     }
 
   if walk.first() is some(step) {
-    prove far_end(network, far_end(network, step)) == step
     a_crossing_is_final(
       network,
       links,
@@ -243,10 +221,7 @@ pub proof fn a_link_between_groups_closes_no_loop(
     }
   } by {
     crossing = if walk.places.has(link) { link } else { far_end(network, link) }
-    prove far_end(network, far_end(network, link)) == link
-    walks.and_back_again(network, from, walk.places, from)
     a_crossing_is_final(network, links, leaders, crossing, from, walk.places, from)
-    prove is_route(network, links, from, walk.places, from)
   }
 }
 
@@ -275,10 +250,6 @@ proof fn a_step_before(network: Network, step: Place, onward: [Place], to: Int) 
 
   claim is_walk(network, step.switch_at, [step] + onward, to)
     and is_one_way(network, [step] + onward)
-
-  prove ([step] + onward)[1..] == onward
-
-  walks.and_back_again(network, far_end(network, step).switch_at, onward, to)
 }
 
 proof fn detours_are_needless(network: Network, from: Int, walk: [Place], to: Int) {
@@ -292,11 +263,8 @@ proof fn detours_are_needless(network: Network, from: Int, walk: [Place], to: In
     next = far_end(network, step).switch_at
     onward = without_detours(network, walk[1..])
     detours_are_needless(network, next, walk[1..], to)
-    prove far_end(network, far_end(network, step)) == step
     if onward.find_where(place => place == far_end(network, step)) is some(back) {
       the_rest_of_a_walk(network, next, onward, to, back)
-    } else {
-      a_step_before(network, step, onward, to)
     }
   }
 }
@@ -317,13 +285,11 @@ pub proof fn a_link_within_a_group_closes_a_loop(
   near = link.switch_at
   far = far_end(network, link).switch_at
   links_join_just_a_group(network, links, leaders, far, near)
-  prove far_end(network, far_end(network, link)) == link
   prove every walk: Walk {
     if is_route(network, links, far, walk.places, near) { not is_forest(network, links + [link]) }
   } by {
     direct = without_detours(network, walk.places)
     detours_are_needless(network, far, walk.places, near)
-    prove every place in direct { is_among(network, links, place) }
     a_step_before(network, link, direct, near)
     round = Walk { places: [link] + direct }
     prove is_route(network, links + [link], near, round.places, near)

@@ -53,8 +53,6 @@ fn check_ports(network: Network, switch_at: Size, ports: [Port]) -> Bool {
       and every at, port in ports { has_two_ends(network, switch_at, at, port) })
 
   for at, port in ports {
-    invariant numbers_rise(ports[..at])
-
     if at > 0 and ports[at - 1].view.number >= port.view.number { return false }
     if not check_cable(network, Place { switch_at, port_at: at }, port) { return false }
   }
@@ -67,8 +65,6 @@ pub fn check(network: Network) -> Bool {
   claim result == is_well_formed(network)
 
   for at, switch in network.switches {
-    invariant ids_rise(network.switches[..at])
-
     if at > 0 and network.switches[at - 1].id >= switch.id { return false }
     if not check_ports(network, at, switch.ports) { return false }
   }

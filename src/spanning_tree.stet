@@ -33,6 +33,7 @@ pub proof fn the_root_is_lowest(network: Network, from: Size, walk: [Place], to:
   claim network.switches[from].root <= network.switches[to].id
 
   if walk.first() is some(first) {
+    // Both ends of each cable have the same root.
     across_a_cable(network, first)
     the_root_is_lowest(network, port_at(network, first).far.switch_at, walk[1..], to)
   }
@@ -81,7 +82,7 @@ pub proof fn all_are_joined(network: Network, from: Size, walk: [Place], to: Siz
 
   the_root_is_lowest(network, from, walk, to)
   the_root_is_reached(network, from)
-  the_root_is_reached(network, to)
+  the_root_is_reached(network, to)  // It has the same root.
 }
 
 // Once a walk has gone away from the root it can't turn toward it, since the only way there is the
@@ -114,7 +115,7 @@ pub proof fn there_is_no_loop(network: Network, from: Size, walk: [Place], to: S
   claim from != to
 
   up_then_down(network, from, walk, to)
-  across_a_cable(network, walk[walk.size - 1])
+  across_a_cable(network, walk[walk.size - 1])  // The last link has just one root port.
 }
 
 proof fn cabled_switches_are_linked(network: Network, from: Size, walk: [Place], to: Size) {

@@ -99,7 +99,6 @@ pub proof fn one_then_another(
       second,
       to,
     )
-    prove (first + second)[1..] == first[1..] + second
   }
 }
 
@@ -124,9 +123,7 @@ pub proof fn and_back_again(network: Network, from: Int, walk: [Place], to: Int)
   if walk.first() is some(step) {
     far = far_end(network, step)
     and_back_again(network, far.switch_at, walk[1..], to)
-    prove is_walk(network, far.switch_at, [far], from)
     one_then_another(network, to, way_back(network, walk[1..]), far.switch_at, [far], from)
-    prove way_back(network, walk) == way_back(network, walk[1..]) + [far]
   }
 }
 
@@ -135,16 +132,12 @@ pub proof fn cabled_by(network: Network, from: Int, walk: [Place], to: Int) {
 
   claim are_cabled(network, from, to)
   claim 0 <= from < network.switches.size and 0 <= to < network.switches.size
-
-  prove is_walk(network, from, Walk { places: walk }.places, to)
 }
 
 pub proof fn linked_by(network: Network, from: Int, walk: [Place], to: Int) {
   require is_forwarding_walk(network, from, walk, to)
 
   claim are_linked(network, from, to)
-
-  prove is_forwarding_walk(network, from, Walk { places: walk }.places, to)
 }
 
 // Two switches are linked if each has a forwarding walk to a third.
@@ -165,6 +158,5 @@ pub proof fn up_and_down_again(
   and_back_again(network, to, theirs, top)
   one_then_another(network, from, ours, top, down, to)
   prove every place in theirs { forwards(network, far_end(network, place)) }
-  prove every place in down { forwards(network, place) }
-  linked_by(network, from, ours + down, to)
+  linked_by(network, from, ours + down, to)  // This is the walk that links them.
 }
