@@ -27,10 +27,10 @@ switches `count-hops` in place of costs, `skip-tie-breaks` or `never-block`. The
       With all new, these break the rules:
         - switch 4 makes port 1 the root port, where by the rules it's blocked
 
-It exits with 0 if all the networks agree, with 1 if one differs or isn't a sound tree, and with 2 if
-it can't read the scenario or an option, or can't write its report. With no file, it reads standard
-input. A few steps on 200 switches take about 4 seconds, and on 450 about half a minute. For more,
-use `--new`.
+It exits with 0 if all the networks agree, with 1 if one differs, isn't a sound tree or doesn't come
+to rest, and with 2 if it can't read the scenario or an option, or can't write its report. With no
+file, it reads standard input. A few steps on 200 switches take about 4 seconds, and on 450 about half
+a minute. For more, use `--new`.
 
 ## Scenarios
 
@@ -63,28 +63,46 @@ settled when a second passes in which nothing changes.
 
 ## What's proved, and what isn't
 
+A *sound tree* means that the forwarding links have no loop, that they join every two switches that
+uncut cables join, and that each connected part's root is its lowest switch. A network is *at rest*
+if every switch follows the three rules, every port holds just the hello that its far end is sending,
+and the ports have finished waiting.
+
 **Proved**
-- The new election follows those three rules, whatever a switch has heard, and never crashes.
-- Suppose that every switch follows the rules, every port holds just the hello that its far end is
-  sending, and the ports have finished waiting. Then, in a network of any size or shape, the
-  forwarding links have no loop, they join every two switches that uncut cables join, and each
-  connected part's root is its lowest switch.
-- Given two networks as they stood after each step, the comparison misses no port whose role or state
-  differs, and the one that it picks is the first in the simulator's order. That this order is by
-  identifier and port number is only tested.
+- The new election follows the three rules, whatever a switch has heard, and never crashes.
+- A network at rest is a sound tree, whatever its size or shape.
+- Two networks at rest, with the same switches, cables and cuts, have the same roots, costs, roles
+  and forwarding links. So it can't matter which of their switches are old, even in a tie.
+- The check for a sound tree passes all sound trees and nothing else, and a fault that it reports is
+  of a rule that's really broken. The check for being at rest is as exact.
+- The command gives 0 as its verdict just when the old network and every mix passed the checks below,
+  and no port's role or state differed from the old network's after any step.
+- If a port does differ, one is explained. It's in the first mix that differs, at its earliest such
+  step, with the lowest switch and then the lowest port. Both networks are taken from that step.
 
-**Checked on every run:** that each network settled after each step, on a tree with no loop, no split
-and the right roots. That check is itself only tested.
+These proofs start from the simulator's snapshots of its networks, and stop short of the report's
+words. Apart from the first, they say nothing about a run that crashes.
 
-**Only tested:** all of the C, including its election. So it's tested, and not proved, that networks
-do come to rest in the way that the proof supposes, and that old and new switches agree. For that,
-generated networks are cut and restarted, and compared with each other and with a model. Frames and
-learned addresses, reading scenarios, the mistakes, the report and the explanations are only tested
-too.
+**Checked on every run,** after each step of each network
+- It stopped changing in time, on a sound tree.
+- It's at rest. With `--mistake`, that's only asked of the old network.
+- Its snapshot is in order of identifiers and port numbers, and each cable has two ends that agree on
+  whether it's cut. If not, the simulator has a bug, and the command crashes.
+
+**Only tested**
+- All of the C, including its election, the aging of hellos, frames and learned addresses, and that
+  its snapshots are true.
+- That networks always do come to rest. Generated ones are cut, repaired and restarted, and compared
+  with a model. They include the dearest cables, the highest identifiers, and meshes of up to 200
+  switches that lose one root after another. A script has a grid of 900 lose its root.
+- Reading a scenario, playing its events and choosing the mixes.
+- The mistakes, the report and the explanations, including which link or switch a fault names.
 
 ## Where things are
 
 - legacy/ is the C simulator, and stp.c there is the old election. src/simulator.c connects it, and
   it runs in a sandbox.
-- src/election.stet is the new election, and src/spanning_tree.stet has the proofs about the tree.
+- src/election.stet is the new election, and src/side_by_side.stet reaches the verdict.
+- src/walks.stet defines a sound tree, and src/audit.stet checks for one. src/rest.stet defines and
+  checks being at rest, and src/spanning_tree.stet and src/agreement.stet prove what follows from it.
 - NOTES.md has the decisions that the spec left open.
