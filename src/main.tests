@@ -192,6 +192,17 @@ test "a frame can go round a loop before the network has settled, and is reporte
   })
 }
 
+// While the rumor of switch 1 goes round the triangle, port 4:1 gets as far as learning. It hears
+// the frame from 2, and is then blocked again.
+test "a frame isn't lost to an address that a blocked port once learned" with scenarios {
+  with_tool(() => {
+    cables = "cable 1:1 2:3\ncable 2:2 3:1\ncable 3:2 4:1\ncable 4:2 2:1"
+    input = "switch 1 2 3 4\n{cables}\ncut 1:1, wait 20, send 2 1\nsend 4 2"
+    expect run_command("", input: input).stdout.lines().filter(line => line.contains("from 4 to 2"))
+      == ["  the frame from 4 to 2 arrived; its copies crossed 1 cable"]
+  })
+}
+
 fn refused(message: Str) -> CommandResult {
   CommandResult { exit_code: 2, stderr: "switches: {message}\n" }
 }
