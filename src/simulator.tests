@@ -6,6 +6,7 @@ import ./helpers {
 }
 import ./mistakes
 import ./model
+import ./network { Port }
 import ./rest
 
 fn Simulator.wait(edit self, seconds: Size) -> Size? { @run(seconds, election.elect) }
@@ -151,6 +152,30 @@ test "a restart stops a switch's links for a while, and leaves a cut cable cut" 
   expect simulator.settle() == 31 and idle_ports(simulator.snapshot()) == "3:2 4:1"
 }
 
+// Says whether forwarding links lead from this port to the computer. They mustn't have a loop.
+fn leads_to(network: Network, port: Port, computer: SwitchId) -> Bool {
+  if not network.forwards(port.far) { return false }
+  next = network.switches[port.far.switch_at]
+  next.id == computer
+    or next.ports.any(out => out != network.port(port.far) and leads_to(network, out, computer))
+}
+
+fn misleading_addresses(network: Network) -> List<Text> {
+  var found = List<Text>()
+  for switch in network.switches {
+    for address in switch.addresses {
+      port = switch.ports.first_where(port => port.view.number == address.port)
+        else panic("a switch learns on its own ports")
+
+      if not leads_to(network, port, address.computer) {
+        found.push("{address.computer} on {switch.id}:{address.port}")
+      }
+    }
+  }
+
+  found
+}
+
 // Whatever was learned before, a frame reaches just the switches that have its sender's root.
 fn expect_frames_to_arrive(edit simulator: Simulator) {
   switches = simulator.snapshot().switches
@@ -184,6 +209,7 @@ fn Simulator.undergo(edit self, upset: Upset, wiring: Wiring, edit cut: Set<Int>
     :settle => {
       _ = @settle()
       expect model.observed(@snapshot()) == model.expected(wiring, cut)
+      expect misleading_addresses(@snapshot()) == []
       expect_frames_to_arrive(edit self)
     }
   }
@@ -377,6 +403,30 @@ test "and when any switch restarts, even one with no cables" {
   expect simulator.knows_addresses()
   simulator.restart(9)
   expect not simulator.knows_addresses()
+}
+
+// A root with one cable is lost without any other link changing, and its rumor wakes spare ports.
+test "whichever second frames are sent in, a settled network's addresses all lead the right way" (
+  seed: u32,
+  upset: Upset,
+) {
+  var rng = random.new(seed)
+  var wiring = mesh(edit rng, 5, reach: 3, costs: [1, 2, 19])
+  root = wiring.switches.sorted()[0]
+  uplink = wiring.cables.first_where(one => (one.a.switch_id == root) != (one.b.switch_id == root))
+    else panic("a mesh is connected")
+
+  wiring.cables =
+    [uplink] + wiring.cables.filter(one => one.a.switch_id != root and one.b.switch_id != root)
+
+  for second in 0..60 {
+    var simulator = settled(wiring), cut = Set<Int>()
+    simulator.cut_off(root, wiring, edit cut)
+    simulator.undergo(upset, wiring, edit cut)
+    _ = simulator.wait(second)
+    for from in wiring.switches { _ = simulator.send(from, root) }
+    simulator.undergo(:settle, wiring, edit cut)
+  }
 }
 
 test "a frame is flooded only as far as a switch that has learned its address" {
