@@ -26,6 +26,6 @@
 - A cable may join two ports of one switch, and two switches may have several cables between them.
 - Frames take no time. A switch floods a frame for an address that it hasn't learned, and passes each frame on only once, even in a loop.
 - Until a network has settled it may have a loop, since in a large one a lost root's hellos last longer than a port waits. The story says so if a frame meets one, and that doesn't fail the run.
-- Learned addresses don't age. Every switch forgets them all when any port starts or stops forwarding, or any switch restarts.
+- Learned addresses don't age. Every switch forgets them all when any port starts or stops forwarding, or any switch restarts. If a port is blocked or cut while it's learning, its switch forgets just the addresses on that port.
 - Identifiers and port numbers run from 0 to 2^63 - 1, and a cable's cost from 1 to 2^32 - 1.
 - Switches come before the cables that name them, and both before the first event.

@@ -25,6 +25,20 @@ void frames_forget_addresses(struct sim *sim)
     }
 }
 
+void frames_forget_port(struct port *port)
+{
+    struct address *address, **link = &port->owner->addresses;
+
+    while ((address = *link) != NULL) {
+        if (address->port == port) {
+            *link = address->next;
+            free(address);
+        } else {
+            link = &address->next;
+        }
+    }
+}
+
 /* Returns the link that points to the computer's entry, or else the list's last link. */
 static struct address **find_address(struct bridge *b, int64_t computer)
 {

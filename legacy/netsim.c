@@ -142,11 +142,14 @@ static int receive(const struct sim *sim, struct port *p)
 }
 
 /* When the tree changes, any learned address may point the wrong way. Real switches spread that news
- * by messages, but here they all get it at once. */
+ * by messages, but here they all get it at once. A port that stops learning and doesn't forward
+ * leaves the tree as it was, so only its own addresses are wrong. */
 static void set_state(struct sim *sim, struct port *p, enum port_state state)
 {
     if (p->state == STATE_FORWARDING || state == STATE_FORWARDING)
         frames_forget_addresses(sim);
+    else if (p->state == STATE_LEARNING)
+        frames_forget_port(p);
     p->state = state;
     p->timer = FORWARD_DELAY;
 }

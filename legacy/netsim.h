@@ -106,6 +106,7 @@ int64_t sim_settling_limit(const struct sim *sim);
 /* Sends one frame between two switches' computers. It takes no time. */
 struct delivery frames_send(struct sim *sim, struct bridge *from, struct bridge *to);
 void frames_forget_addresses(struct sim *sim);
+void frames_forget_port(struct port *port); /* just the addresses that were learned on it */
 
 /* stp.c */
 

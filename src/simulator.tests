@@ -405,6 +405,23 @@ test "and when any switch restarts, even one with no cables" {
   expect not simulator.knows_addresses()
 }
 
+test "a port that's blocked while it's learning takes just its own addresses with it" {
+  var wiring = ring(3)
+  wiring.switches.append([0, 4, 5])
+  for id in [0, 4] { wiring.cables.push(cable(end(id, 1), end(1, id + 3))) }
+  wiring.cables.push(cable(end(5, 1), end(3, 3)))
+  var simulator = settled(wiring)
+  simulator.set_cable(end(0, 1), false)
+  _ = simulator.wait(20)
+  for (from, to) in [(1, 0), (4, 0), (5, 3)] { _ = simulator.send(from, to) }
+  expect simulator.snapshot().switches[3].addresses.map(address => (address.computer, address.port))
+    == [(1, 1), (4, 1), (5, 3)]
+
+  _ = simulator.settle()
+  expect simulator.snapshot().switches.map(switch => switch.addresses.map(one => one.computer))
+    == [[], [4], [1, 4], [5], [1], [1, 4]]
+}
+
 // A root with one cable is lost without any other link changing, and its rumor wakes spare ports.
 test "whichever second frames are sent in, a settled network's addresses all lead the right way" (
   seed: u32,
