@@ -17,3 +17,9 @@ test "a port that's still waiting is named, even on a spare link" {
   network.switches[3].ports[0].state = :learning
   expect first_lapse(network) == :is_restless(end(4, 1))
 }
+
+test "so is a blocked port that's still listening or learning" {
+  var network = settled_network(ring(4))
+  network.switches[2].ports[1].state = each(:listening, :learning)
+  expect first_lapse(network) == :is_restless(end(3, 2))
+}
