@@ -64,8 +64,8 @@ proof fn the_same_is_heard(a: Network, b: Network, place: Place) {
   }
 }
 
-// **Two networks that are wired alike, and at rest, have the same roots, costs and roles,** and so
-// the same forwarding links. That includes every tie.
+// **Two networks that are wired alike, and at rest, have the same roots, costs, roles and states,**
+// and so the same forwarding links. That includes every tie.
 pub proof fn they_settle_alike(a: Network, b: Network, switch_at: Size) {
   require is_settled(a), is_settled(b), is_well_formed(a), are_wired_alike(a, b)
   require switch_at < a.switches.size
@@ -74,8 +74,7 @@ pub proof fn they_settle_alike(a: Network, b: Network, switch_at: Size) {
   spec theirs = b.switches[switch_at]
   claim (ours.root, ours.cost) == (theirs.root, theirs.cost)
   claim every at, port in ours.ports {
-    port.role == theirs.ports[at].role
-      and (port.state == :forwarding) == (theirs.ports[at].state == :forwarding)
+    port.role == theirs.ports[at].role and port.state == theirs.ports[at].state
   }
 
   prove are_wired_alike(b, a)

@@ -21,6 +21,7 @@ pub spec fn is_at_rest(network: Network, switch_at: Int, at: Int, id: Int, port:
     and far.view.is_up == port.view.is_up
     and holds_what_is_sent
     and (port.state == :forwarding) == (port.role is :root | :designated)
+    and port.state is not :listening | :learning
 }
 
 pub spec fn is_obedient(switch: Switch) -> Bool {
