@@ -71,8 +71,8 @@ and the ports have finished waiting.
 **Proved**
 - The new election follows the three rules, whatever a switch has heard, and never crashes.
 - A network at rest is a sound tree, whatever its size or shape.
-- Two networks at rest, with the same switches, cables and cuts, have the same roots, costs, roles
-  and forwarding links. So it can't matter which of their switches are old, even in a tie.
+- Two networks at rest, with the same switches, cables and cuts, have the same roots, costs, roles,
+  states and forwarding links. So it can't matter which of their switches are old, even in a tie.
 - The check for a sound tree passes all sound trees and nothing else, and a fault that it reports is
   of a rule that's really broken. The check for being at rest is as exact.
 - The command gives 0 as its verdict just when the old network and every mix passed the checks below,

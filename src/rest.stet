@@ -1,6 +1,6 @@
 // What it is for a network to be at rest under the rules, and a check that one is.
 import ./election { Hello, SwitchId, obeys_rules }
-import ./network { End, Network, Place, Port, Switch }
+import ./network { End, Network, Place, Port, State, Switch }
 import ./shape { has_port, port_at }
 
 // The port's cable has two ends, which agree on whether it's cut. The port holds just what the far
@@ -74,7 +74,8 @@ fn has_come_to_rest(network: Network, port: Port) -> Bool {
     none
   }
 
-  port.view.heard == sent and (port.state == :forwarding) == (port.role is :root | :designated)
+  final_state: State = if port.role is :root | :designated { :forwarding } else { :blocking }
+  port.view.heard == sent and port.state == final_state
 }
 
 pub fn first_lapse(network: Network) -> Lapse? {
