@@ -36,6 +36,23 @@ pub fn run(
     any trial.play(_, replaced, _) returned _ { replaced == mix.replaced }
   }
 
+  // The lesson is played on the old network, and then on the mixes in order.
+  claim before trial.play(played, replaced, _) {
+    turn = trial.play.calls.size
+    played == lesson
+      and if turn == 0 { replaced.is_empty() } else { mixes.get(turn - 1)?.replaced == replaced }
+  }
+
+  // Each mix is compared with the old network, before the next is played.
+  claim compare.first_difference.calls.size == mixes.size
+  claim before compare.first_difference(old_play, play) {
+    trial.play.calls.size == compare.first_difference.calls.size + 2
+      and (last trial.play returned latest and play == latest)
+      and any trial.play(_, replaced, _) returned first {
+        replaced.is_empty() and old_play == first
+      }
+  }
+
   // It passes just when every play kept the rules, and no port differs from the old network's.
   claim any trial.play(_, replaced, _) returned old_play {
     replaced.is_empty()
@@ -52,8 +69,9 @@ pub fn run(
     if compare.first_difference returned some(_) { explain.difference called }
   }
 
-  claim before explain.difference(old_network, _, other, place) {
+  claim before explain.difference(old_network, name, other, place) {
     last compare.first_difference(old_play, play) returned some(found)
+      and mixes.get(compare.first_difference.calls.size - 1)?.name == name
       and place == found.place
       and old_network == old_play[found.step_at].network
       and other == play[found.step_at].network
@@ -64,7 +82,8 @@ pub fn run(
   var text = "{report.story(lesson, olds)}\nWith all old: {soundness(old_breach)}\n"
   var has_passed = old_breach is none, explanation: Text? = none
 
-  for mix in mixes {
+  for at, mix in mixes {
+    invariant trial.play.calls.size == at + 1 and compare.first_difference.calls.size == at
     invariant explain.difference.calls.size == if explanation is none { 0 } else { 1 }
     invariant (explanation is not none) == (compare.first_difference returned some(_))
 
