@@ -9,6 +9,8 @@ fn all_new(ids: [SwitchId]) -> Mix { Mix { name: "all new", replaced: copy ids }
 // `ids` is in order, and isn't empty. If none are chosen, the switches are replaced one at a time.
 // The last mix is always the one with every switch new.
 pub fn mixes(ids: [SwitchId], chosen: [SwitchId]) -> List<Mix> {
+  claim if succeeds { result.last()?.replaced == ids }
+
   if chosen.first_where(id => not ids.has(id)) is some(id) { fail UnknownSwitch { id } }
 
   var partial = List<Mix>()

@@ -31,11 +31,16 @@ fn read_scenario(file: cli.File?) -> scenario.Scenario {
 fn run(options: Options) -> u8 {
   // The exit code is the verdict, and the rules are only relaxed if a mistake was asked for.
   claim if succeeds {
-    last side_by_side.run returned found and (result == 0) == found.has_passed
+    last side_by_side.run returned found and result == if found.has_passed { 0 } else { 1 }
   }
 
   claim before side_by_side.run(_, _, _, has_mistake) {
     has_mistake == (options.mistake is not none)
+  }
+
+  // No verdict is reached without trying the network whose switches are all new.
+  claim before side_by_side.run(played, tried, _, _) {
+    any mix in tried { mix.replaced == played.wiring.switches }
   }
 
   lesson = read_scenario(options.file)
@@ -57,6 +62,11 @@ fn run(options: Options) -> u8 {
 }
 
 fn main() -> u8 {
+  // Once the options are read, it exits with the verdict, or with 2 if it can't give one.
+  claim run called or cli.read<Options> failed _
+  claim every run returned code { result == code }
+  claim if run failed _ { result == 2 }
+
   options = cli.read<Options>("switches") catch e { return cli.report(e) }
   run(options) catch e { io.report(2, "switches: {system.unquoted_line(e.message)}") }
 }

@@ -24,6 +24,10 @@ fn without_blocking(take decision: Decision) -> Decision {
 }
 
 pub fn elect(mistake: Mistake?, id: SwitchId, ports: [PortView]) -> Decision {
+  claim if mistake is none {
+    election.obeys_rules(id, ports, result.root, result.cost, result.roles)
+  }
+
   match mistake {
     none => election.elect(id, ports)
     some(:count_hops) => election.elect(id, ports.map(port => PortView { ..port, cable_cost: 1 }))
