@@ -28,9 +28,9 @@ switches `count-hops` in place of costs, `skip-tie-breaks` or `never-block`. The
         - switch 4 makes port 1 the root port, where by the rules it's blocked
 
 It exits with 0 if all the networks agree, with 1 if one differs, isn't a sound tree or doesn't come
-to rest, and with 2 if it can't read the scenario or an option, or can't write its report. With no
-file, it reads standard input. A few steps on 200 switches take about 4 seconds, and on 450 about half
-a minute. For more, use `--new`.
+to rest, and with 2 if it can't read the scenario or an option, or can't write its report. A closed
+pipe, as with `| head`, ends it quietly with 141. With no file, it reads standard input. A few steps
+on 200 switches take about 4 seconds, and on 450 about half a minute. For more, use `--new`.
 
 ## Scenarios
 

@@ -43,5 +43,10 @@ if [ -w /dev/full ]; then
   expect_text err 'the output is incomplete'
 fi
 
+# This report is too long for a pipe to hold.
+{ echo 'switch 1'; seq 30000 | sed 's/^/wait /'; } > long.net
+expect_exit 141 bash -o pipefail -c '"$PROGRAM" long.net | head -n 1'
+test ! -s err
+
 expect_exit 0 "$PROGRAM" --help
 expect_text out usage
