@@ -75,8 +75,9 @@ and the ports have finished waiting.
   states and forwarding links. So it can't matter which of their switches are old, even in a tie.
 - The check for a sound tree passes all sound trees and nothing else, and a fault that it reports is
   of a rule that's really broken. The check for being at rest is as exact.
-- The command gives 0 as its verdict just when the old network and every mix passed the checks below,
-  and no port's role or state differed from the old network's after any step.
+- Once it has written its report, the command exits with 0 if the old network and every mix passed
+  the checks below, and no port's role or state differed from the old network's after any step.
+  Otherwise it exits with 1. One of the mixes always lists every switch as new.
 - If a port does differ, one is explained. It's in the first mix that differs, at its earliest such
   step, with the lowest switch and then the lowest port. Both networks are taken from that step.
 
@@ -91,11 +92,13 @@ words. Apart from the first, they say nothing about a run that crashes.
 
 **Only tested**
 - All of the C, including its election, the aging of hellos, frames and learned addresses, and that
-  its snapshots are true.
+  its snapshots are true. Generated networks are sent frames in each second after losing a root, and
+  once they settle, every learned address has to lead to its computer.
 - That networks always do come to rest. Generated ones are cut, repaired and restarted, and compared
   with a model. They include the dearest cables, the highest identifiers, and meshes of up to 200
   switches that lose one root after another. A script has a grid of 900 lose its root.
-- Reading a scenario, playing its events and choosing the mixes.
+- Reading a scenario, playing its events and choosing the other mixes.
+- That the switches which a mix lists are really given the new election.
 - The mistakes, the report and the explanations, including which link or switch a fault names.
 
 ## Where things are
