@@ -61,6 +61,9 @@ cost to get there. A port keeps the last hello that it heard, until that's too o
 A root or designated port listens for 15 seconds and learns for 15, and then forwards. A network has
 settled when a second passes in which nothing changes.
 
+A network of more than about 30 switches, connected or not, may loop while it settles, since a lost
+root's hellos then last longer than a port waits. That doesn't fail the run.
+
 ## What's proved, and what isn't
 
 A *sound tree* means that the forwarding links have no loop, that they join every two switches that
