@@ -1,5 +1,5 @@
-// Checks a settled network against the rules of a spanning tree. It looks at the whole map, and
-// trusts neither election.
+// Checks a network against the rules of a spanning tree. It looks at the whole map, and trusts
+// neither election.
 part audit_proofs
 
 import ./election { SwitchId }
@@ -27,17 +27,13 @@ pub Fault is Shown {
   }
 }
 
-pub fn first_fault(network: Network) -> Fault? {
+// The first fault against each rule. A network that hasn't settled may break them all at once.
+pub data Faults { looped: Fault? = none, split: Fault? = none, wrong_root: Fault? = none }
+
+pub fn faults(network: Network) -> Faults {
   require shape.check(network)
 
-  // It passes just the sound trees, and a fault that it reports is of a rule that's really broken.
-  claim match result {
-    none => is_sound_tree(network)
-    some(:has_loop(_, _)) => not has_no_loop(network)
-    some(:is_split(_, _)) => not has_no_split(network)
-    some(:wrong_root(_, _, _)) => not has_lowest_roots(network)
-  }
-
+  var found = Faults {}
   cables = network.cables().filter(place => network.port(place).view.is_up)
   var parts = Groups.new(network.switches.size), trees = Groups.new(network.switches.size)
   spec var links: [Place] = []
@@ -53,7 +49,9 @@ pub fn first_fault(network: Network) -> Fault? {
     proof the_next_cable(network, cables, at, links, parts.leaders, trees.leaders)
     _ = parts.join(near.switch_at, far.switch_at)
     if network.forwards(near) and not trees.join(near.switch_at, far.switch_at) {
-      return :has_loop(network.end(near), network.end(far))
+      if found.looped is none {
+        found.looped = :has_loop(network.end(near), network.end(far))
+      }
     }
 
     spec links = if forwards(network, near) { links + [near] } else { links }
@@ -63,14 +61,33 @@ pub fn first_fault(network: Network) -> Fault? {
   for near in cables {
     far = network.port(near).far
     if trees.leader(near.switch_at) != trees.leader(far.switch_at) {
-      return :is_split(network.end(near), network.end(far))
+      found.split = :is_split(network.end(near), network.end(far))
+      break
     }
   }
 
   for at, switch in network.switches {
     lowest = network.switches[parts.leader(at)].id
-    if switch.root != lowest { return :wrong_root(switch.id, switch.root, lowest) }
+    if switch.root != lowest {
+      found.wrong_root = :wrong_root(switch.id, switch.root, lowest)
+      break
+    }
   }
 
-  none
+  found
+}
+
+pub fn first_fault(network: Network) -> Fault? {
+  require shape.check(network)
+
+  // It passes just the sound trees, and a fault that it reports is of a rule that's really broken.
+  claim match result {
+    none => is_sound_tree(network)
+    some(:has_loop(_, _)) => not has_no_loop(network)
+    some(:is_split(_, _)) => not has_no_split(network)
+    some(:wrong_root(_, _, _)) => not has_lowest_roots(network)
+  }
+
+  found = faults(network)
+  found.looped else found.split else found.wrong_root
 }

@@ -38,3 +38,17 @@ test "a root has to be the lowest of its own part" {
   network.switches[2].root = chosen
   expect first_fault(network) == :wrong_root(3, chosen, 2)
 }
+
+test "a loop doesn't hide a split elsewhere" {
+  var wiring = ring(3)
+  wiring.switches.push(4)
+  wiring.cables.push(cable(end(3, 3), end(4, 1)))
+  var network = settled_network(wiring)
+  network.switches[2].ports[0].state = :forwarding
+  looped = Fault.has_loop(end(2, 2), end(3, 1))
+  expect faults(network) == Faults { looped }
+
+  network.switches[3].ports[0].state = :listening
+  expect faults(network) == Faults { looped, split: :is_split(end(3, 3), end(4, 1)) }
+  expect first_fault(network) == looped
+}
