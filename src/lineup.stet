@@ -27,3 +27,9 @@ pub fn mixes(ids: [SwitchId], chosen: [SwitchId]) -> List<Mix> {
 
   partial + [all_new(ids)]
 }
+
+// Returns the network for --watch to show, given what `mixes` returned for the chosen switches.
+pub fn to_watch(tried: [Mix], chosen: [SwitchId], has_mistake: Bool) -> Mix {
+  if not chosen.is_empty() { return tried[0] }
+  if has_mistake { tried[tried.size - 1] } else { Mix { name: "all old", replaced: [] } }
+}

@@ -1,4 +1,4 @@
-// switches [--new ID]... [--mistake NAME] [FILE]
+// switches [--new ID]... [--mistake NAME] [--watch STEP]... [FILE]
 //
 // Plays a scenario of cable cuts and restarts on old, mixed and new switches. It exits with 1 if a
 // network differs from the old one or breaks a rule, and with 2 if it can't do the job.
@@ -10,15 +10,19 @@ import ./lineup
 import ./mistakes { Mistake }
 import ./scenario
 import ./side_by_side
+import ./watch
 
 // Plays a scenario on old, mixed and new switches, and compares where they settle.
 data Options {
   file: cli.File?,         // the scenario, or else standard input
   chosen: List<SwitchId>,  // mix in just these new switches, and not one more at a time
   mistake: Mistake?,       // have the new switches make this mistake
+  watched: List<Int>,      // after the report, show this step second by second
 }
 
-Options is cli.Cli { file as "FILE", chosen as "--new ID", mistake as "--mistake" }
+Options is cli.Cli {
+  file as "FILE", chosen as "--new ID", mistake as "--mistake", watched as "--watch STEP"
+}
 
 type Failure { message: Text }
 
@@ -48,13 +52,27 @@ fn run(options: Options) -> u8 {
     fail Failure { message: "--new: there's no switch {e.id}" }
   }
 
+  if options.watched.first_where(step => step < 1 or step > lesson.steps.size) is some(step) {
+    fail Failure { message: "--watch: there's no step {step}" }
+  }
+
+  has_mistake = options.mistake is not none
   findings = side_by_side.run(
     lesson,
     mixes,
     (id, ports) => mistakes.elect(options.mistake, id, ports),
-    has_mistake: options.mistake is not none,
+    has_mistake,
   )
-  io.with_stdout(add => add(findings.text)) catch e {
+  timelines = watch.run(
+    lesson,
+    lineup.to_watch(mixes, options.chosen, has_mistake),
+    options.watched,
+    (id, ports) => mistakes.elect(options.mistake, id, ports),
+  )
+  io.with_stdout(add => {
+    add(findings.text)
+    add(timelines)
+  }) catch e {
     fail Failure { message: "the output is incomplete: {e}" }
   }
 

@@ -216,3 +216,191 @@ test "a scenario that can't be read is refused" with scenarios {
     expect run_command("latin") == refused("the scenario isn't UTF-8 text")
   })
 }
+
+// Returns what --watch adds to the output. All else has to be as it is without it.
+fn watched(input: Str, steps: [Int], options: Str = "", exit_code: u8 = 0) -> Text {
+  plain = run_command(options, input: input)
+  result = run_command("{options} {steps.map(step => "--watch {step}").join(" ")}", input: input)
+  expect plain.exit_code == exit_code and result.exit_code == exit_code and result.stderr == ""
+  expect result.stdout.starts_with(plain.stdout)
+  result.stdout.trim_prefix(plain.stdout)
+}
+
+const election_timeline = """
+
+  Step 1 with all old, second by second:
+    0 s, power on
+    1 s
+      listening: 1:1 1:2 2:1 2:2 3:1 3:2 4:1 4:2
+    2 s
+      switch 2 has root 1 at cost 4
+      switch 3 has root 1 at cost 4
+      switch 4 has root 2 at cost 4
+      root port: 2:1 3:1 4:2
+    3 s
+      switch 4 has root 1 at cost 8
+      blocked: 4:1
+      blocking: 4:1
+    16 s
+      learning: 1:1 1:2 2:1 2:2 3:1 3:2 4:2
+    22 s
+      hello too old: 1:1 1:2 2:2 3:2
+    31 s
+      forwarding: 1:1 1:2 2:1 2:2 3:1 3:2 4:2
+    split: 0 s to 31 s
+    loop: never
+
+  """
+
+test "--watch shows the election, and hellos aging out" with scenarios {
+  with_tool(() => {
+    expect watched(square.utf8_lossy(), [1]) == election_timeline
+  })
+}
+
+const even_triangle =
+  "switch 1 2 3\ncable 1:1 2:1 cost 4\ncable 1:2 3:1 cost 4\ncable 2:2 3:2 cost 4"
+
+const repair_timelines = """
+
+  Step 2 with all old, second by second:
+    0 s, cut 1:1
+      down: 1:1 2:1
+      blocking: 1:1 2:1
+    1 s
+      switch 2 has root 2 at cost 0
+    2 s
+      designated: 3:2
+      listening: 3:2
+    3 s
+      switch 2 has root 1 at cost 8
+      root port: 2:2
+    10 s, send 2 3
+      the frame from 2 to 3 was lost; its copies crossed 1 cable
+    17 s
+      learning: 3:2
+    23 s
+      hello too old: 3:2
+    32 s
+      forwarding: 3:2
+    split: 0 s to 32 s
+    loop: never
+
+  Step 3 with all old, second by second:
+    0 s, repair 1:1
+      designated: 1:1 2:1
+    1 s
+      listening: 1:1 2:1
+    2 s
+      switch 2 has root 1 at cost 4
+      root port: 2:1
+      designated: 2:2
+    3 s
+      blocked: 3:2
+      blocking: 3:2
+    16 s
+      learning: 1:1 2:1
+    20 s
+      hello too old: 1:1
+    22 s
+      hello too old: 2:2
+    31 s
+      forwarding: 1:1 2:1
+    split: 3 s to 31 s
+    loop: never
+
+  """
+
+test "steps are watched once each and in order, and a repair splits the network" with scenarios {
+  with_tool(() => {
+    input = "{even_triangle}\ncut 1:1, wait 10, send 2 3\nrepair 1:1"
+    expect watched(input, [3, 2, 3]) == repair_timelines
+  })
+}
+
+const pair = "switch 1 2\ncable 1:1 2:1 cost 19"
+
+const waiting_timelines = """
+
+  Step 2 with all old, second by second:
+    0 s, restart 2
+      switch 2 has root 2 at cost 0
+      designated: 2:1
+      blocking: 1:1 2:1
+    1 s
+      listening: 1:1 2:1
+    2 s
+      switch 2 has root 1 at cost 19
+      root port: 2:1
+    16 s
+      learning: 1:1 2:1
+    22 s
+      hello too old: 1:1
+    31 s
+      forwarding: 1:1 2:1
+    1000000000000 s, send 1 2
+      the frame from 1 to 2 arrived; its copies crossed 1 cable
+    1000000000000 s, restart 1
+      designated: 2:1
+      blocking: 1:1 2:1
+    1000000000001 s
+      switch 2 has root 2 at cost 0
+      listening: 1:1 2:1
+    1000000000002 s
+      switch 2 has root 1 at cost 19
+      root port: 2:1
+    1000000000016 s
+      learning: 1:1 2:1
+    1000000000022 s
+      hello too old: 1:1
+    1000000000031 s
+      forwarding: 1:1 2:1
+    split: 0 s to 31 s, 1000000000000 s to 1000000000031 s
+    loop: never
+
+  Step 3 with all old, second by second:
+    split: never
+    loop: never
+
+  Step 4 with all old, second by second:
+    0 s, repair 1:1
+    split: never
+    loop: never
+
+  """
+
+test "a watched wait counts in full, and has no entry of its own" with scenarios {
+  with_tool(() => {
+    events = "restart 2, wait 1000000000000, send 1 2, restart 1\nwait 7\nrepair 1:1"
+    expect watched("{pair}\n{events}", [2, 3, 4]) == waiting_timelines
+  })
+}
+
+test "a step's waits can add up to more than 64 bits hold" with scenarios {
+  with_tool(() => {
+    waits = "wait {Size.largest()}, ".repeat(256)
+    expect watched("{pair}\n{waits}restart 2", [2])
+      .contains("  split: 18446744073709551616 s to 18446744073709551647 s\n")
+  })
+}
+
+test "a second is judged after all its events, even those after a wait of 0" with scenarios {
+  with_tool(() => {
+    input = "{pair}\ncut 1:1\nrepair 1:1, wait 0, cut 1:1\nrepair 1:1, wait 31, restart 2"
+    expect watched(input, [3, 4]).lines().filter(line => line.contains("split"))
+      == ["  split: never", "  split: 0 s to 62 s"]
+  })
+}
+
+test "a step that the scenario doesn't have can't be watched" with scenarios {
+  with_tool(() => {
+    input = "{pair}\nrestart 1"
+    expect run_command("--watch 1 --watch 3", input: input) == refused("--watch: there's no step 3")
+    expect run_command("--watch 0", input: input) == refused("--watch: there's no step 0")
+    for step in ["-1", "one", "1.5", "99999999999999999999", ""] {
+      result = run_command("--watch {step}", input: input)
+      expect result.exit_code == 2 and result.stdout == ""
+      expect result.stderr.lines()[0].contains("--watch")
+    }
+  })
+}

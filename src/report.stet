@@ -1,7 +1,8 @@
-// Tells the story of one network, a step at a time.
-import ./election { SwitchId }
-import ./network { Network, Place }
+// Tells the story of one network, a step at a time, or one step second by second.
+import ./election { Role, SwitchId }
+import ./network { Network, Place, State }
 import ./scenario { Scenario }
+import ./timeline { Entry, Timeline }
 import ./trial { Frame, Outcome }
 
 fn add_list(edit lines: List<Text>, label: Str, items: [Text]) {
@@ -60,4 +61,47 @@ pub fn story(scenario: Scenario, outcomes: [Outcome]) -> Text {
   }
 
   text
+}
+
+fn entry_title(entry: Entry) -> Text {
+  match entry.cause {
+    :power_on => "{entry.second} s, power on"
+    :tick => "{entry.second} s"
+    :event(event, _) => "{entry.second} s, {event}"
+  }
+}
+
+// The network only gives the switches and ports their names.
+fn entry_lines(network: Network, entry: Entry) -> List<Text> {
+  var lines = List<Text>()
+  if entry.cause is :event(_, some(frame)) { lines.push(frame_line(frame)) }
+  add_list(edit lines, "hello too old", entry.too_old.map(place => "{network.end(place)}"))
+
+  var roles = Map.of(Role.all, role => (role, List<Text>()))
+  var states = Map.of(State.all, state => (state, List<Text>()))
+  for change in entry.changes {
+    match change {
+      :belief(at, root, cost) =>
+        lines.push("switch {network.switches[at].id} has root {root} at cost {cost}")
+      :role(place, role) => roles[role].push("{network.end(place)}")
+      :state(place, state) => states[state].push("{network.end(place)}")
+    }
+  }
+
+  for role, ports in roles {
+    add_list(edit lines, if role == :root { "root port" } else { role.name }, ports)
+  }
+
+  for state, ports in states { add_list(edit lines, state.name, ports) }
+  lines
+}
+
+pub fn second_by_second(watched: Timeline) -> Text {
+  var text = ""
+  for entry in watched.entries {
+    text.add("  {entry_title(entry)}\n")
+    for line in entry_lines(watched.start, entry) { text.add("    {line}\n") }
+  }
+
+  text + "  split: {watched.splits}\n  loop: {watched.loops}\n"
 }

@@ -1,7 +1,7 @@
 // Plays a scenario on the simulator.
 import ./election { Decision, PortView, SwitchId }
 import ./network { Delivery, Network }
-import ./scenario { Scenario, Step }
+import ./scenario { Event, Scenario, Step }
 import ./simulator { Simulator }
 
 pub data Frame { from: SwitchId, to: SwitchId, delivery: Delivery }
@@ -10,23 +10,40 @@ pub data Frame { from: SwitchId, to: SwitchId, delivery: Delivery }
 // settled.
 pub data Outcome { seconds: Size?, network: Network, frames: List<Frame> }
 
-fn play_step(
+// The replaced switches have to be in the scenario.
+pub fn power_on(scenario: Scenario, replaced: [SwitchId]) -> Simulator {
+  var simulator = Simulator.power_on(scenario.wiring) catch _ {
+    panic("a Scenario's wiring has been checked")
+  }
+
+  for id in replaced { simulator.replace_election(id) }
+  simulator
+}
+
+// Returns the frame, if the event sends one.
+pub fn play_event(
+  edit simulator: Simulator,
+  event: Event,
+  decide: nonblocking fn(SwitchId, List<PortView>) -> Decision,
+) -> Frame? {
+  match event {
+    :cut(end) => simulator.set_cable(end, false)
+    :repair(end) => simulator.set_cable(end, true)
+    :restart(id) => simulator.restart(id)
+    :send(from, to) => return Frame { from, to, delivery: simulator.send(from, to) }
+    // If the network settles sooner, the rest of the wait would change nothing.
+    :wait(seconds) => _ = simulator.run(seconds, decide)
+  }
+
+  none
+}
+
+pub fn play_step(
   edit simulator: Simulator,
   step: Step,
   decide: nonblocking fn(SwitchId, List<PortView>) -> Decision,
 ) -> Outcome {
-  var frames = List<Frame>()
-  for event in step.events {
-    match event {
-      :cut(end) => simulator.set_cable(end, false)
-      :repair(end) => simulator.set_cable(end, true)
-      :restart(id) => simulator.restart(id)
-      :send(from, to) => frames.push(Frame { from, to, delivery: simulator.send(from, to) })
-      // If the network settles sooner, the rest of the wait would change nothing.
-      :wait(seconds) => _ = simulator.run(seconds, decide)
-    }
-  }
-
+  frames = step.events.filter_map(event => play_event(edit simulator, event, decide))
   seconds = simulator.run(simulator.settling_limit(), decide)
   Outcome { seconds, network: simulator.snapshot(), frames }
 }
@@ -38,10 +55,6 @@ pub fn play(
   replaced: [SwitchId],
   decide: nonblocking fn(SwitchId, List<PortView>) -> Decision,
 ) -> List<Outcome> {
-  var simulator = Simulator.power_on(scenario.wiring) catch _ {
-    panic("a Scenario's wiring has been checked")
-  }
-
-  for id in replaced { simulator.replace_election(id) }
+  var simulator = power_on(scenario, replaced)
   scenario.steps.map(step => play_step(edit simulator, step, decide))
 }

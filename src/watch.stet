@@ -1,0 +1,69 @@
+// Plays a scenario again, and watches some of its steps second by second. It uses simulators of its
+// own, so it can't affect the report.
+import ./election { Decision, PortView, SwitchId }
+import ./lineup { Mix }
+import ./report
+import ./scenario { Scenario, Step }
+import ./simulator { Simulator }
+import ./spans { Second }
+import ./timeline { Timeline }
+import ./trial
+
+// Records the seconds after `from`. Once the network has settled, the rest would change nothing.
+fn watch_clock(
+  edit simulator: Simulator,
+  edit watched: Timeline,
+  from: Second,
+  seconds: Size,
+  decide: nonblocking fn(SwitchId, List<PortView>) -> Decision,
+) {
+  for passed in 1..=seconds {
+    if simulator.run(1, decide) is not none { return }
+    watched.record(from + passed, :tick, simulator.snapshot())
+  }
+}
+
+// Leaves the simulator just as trial.play_step would.
+fn watch_step(
+  edit simulator: Simulator,
+  step: Step,
+  decide: nonblocking fn(SwitchId, List<PortView>) -> Decision,
+) -> Timeline {
+  var watched = Timeline.new(simulator.snapshot()), now: Second = 0
+  if step.events.is_empty() { watched.record(now, :power_on, watched.start) }
+  for event in step.events {
+    if event is :wait(seconds) {
+      watch_clock(edit simulator, edit watched, now, seconds, decide)
+      now += seconds
+    } else {
+      frame = trial.play_event(edit simulator, event, decide)
+      watched.record(now, :event(event, frame), simulator.snapshot())
+    }
+  }
+
+  watch_clock(edit simulator, edit watched, now, simulator.settling_limit(), decide)
+  watched
+}
+
+// Returns the timelines of the steps with these numbers, which have to be in the lesson.
+pub fn run(
+  lesson: Scenario,
+  mix: Mix,
+  numbers: [Int],
+  decide: nonblocking fn(SwitchId, List<PortView>) -> Decision,
+) -> Text {
+  last = numbers.max() else return ""
+  chosen = Set.of(numbers)
+  var text = "", simulator = trial.power_on(lesson, mix.replaced)
+  for at, step in lesson.steps[..last] {
+    if not chosen.has(at + 1) {
+      _ = trial.play_step(edit simulator, step, decide)
+      continue
+    }
+
+    text.add("\nStep {at + 1} with {mix.name}, second by second:\n")
+    text.add(report.second_by_second(watch_step(edit simulator, step, decide)))
+  }
+
+  text
+}
