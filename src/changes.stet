@@ -27,6 +27,17 @@ pub fn between(before: Network, after: Network) -> List<Change> {
   found
 }
 
+pub fn apply(edit network: Network, change: Change) {
+  match change {
+    :belief(at, root, cost) => {
+      network.switches[at].root = root
+      network.switches[at].cost = cost
+    }
+    :role(place, role) => network.switches[place.switch_at].ports[place.port_at].role = role
+    :state(place, state) => network.switches[place.switch_at].ports[place.port_at].state = state
+  }
+}
+
 // Returns the ports that held a hello and now hold none.
 pub fn emptied_ports(before: Network, after: Network) -> List<Place> {
   after.places().filter(place => {

@@ -36,7 +36,7 @@ spec fn first_differ_at(a: Network, b: Network, place: Place) -> Bool {
 }
 
 // The networks have to be wired alike.
-fn first_differing_port(a: Network, b: Network) -> Place? {
+pub fn first_differing_port(a: Network, b: Network) -> Place? {
   claim if result is some(place) { first_differ_at(a, b, place) } else { agree(a, b) }
 
   for switch_at, switch in a.switches {

@@ -404,3 +404,117 @@ test "a step that the scenario doesn't have can't be watched" with scenarios {
     }
   })
 }
+
+const mixed_timeline = """
+
+  Step 2 with 2, 3 new, second by second:
+    0 s, cut 1:1
+      down: 1:1 2:1
+      blocking: 1:1 2:1
+    0 s, cut 1:2
+      down: 1:2 3:1
+      blocking: 1:2 3:1
+    1 s
+      switch 2 has root 2 at cost 0
+      switch 3 has root 1 at cost 8
+      root port: 3:2
+      listening: 3:2
+    2 s
+      switch 3 has root 2 at cost 4
+    16 s
+      learning: 3:2
+    31 s
+      forwarding: 3:2
+    split: 0 s to 31 s
+    loop: never
+    differs from the old: never
+
+  """
+
+test "a watched mix is compared with the old network" with scenarios {
+  with_tool(() => {
+    expect watched("{even_triangle}\ncut 1:1, cut 1:2", [2], "--new 3 --new 2") == mixed_timeline
+  })
+}
+
+const looping_timelines = """
+
+  Step 1 with 3 new, second by second:
+    0 s, power on
+    1 s
+      listening: 1:1 1:2 2:1 2:2 3:1 3:2 3:3 4:1
+    2 s
+      switch 2 has root 1 at cost 4
+      switch 3 has root 1 at cost 4
+      switch 4 has root 3 at cost 4
+      root port: 2:1 3:1 4:1
+    3 s
+      switch 4 has root 1 at cost 8
+    16 s
+      learning: 1:1 1:2 2:1 2:2 3:1 3:2 3:3 4:1
+    22 s
+      hello too old: 1:1 1:2 3:3
+    31 s
+      forwarding: 1:1 1:2 2:1 2:2 3:1 3:2 3:3 4:1
+    split: 0 s to 31 s
+    loop: 31 s onward
+    differs from the old: first at 3 s, port 3:2
+
+  Step 2 with 3 new, second by second:
+    5 s, send 1 4
+      the frame from 1 to 4 arrived; its copies crossed 5 cables, and went round a loop
+    split: never
+    loop: 0 s onward
+    differs from the old: first at 0 s, port 3:2
+
+  """
+
+test "a watched mix has its own frames and loops" with scenarios {
+  with_tool(() => {
+    input = "{even_triangle}\nswitch 4\ncable 3:3 4:1 cost 4\nwait 5, send 1 4"
+    expect watched(input, [1, 2], "--new 3 --mistake never-block", 1) == looping_timelines
+  })
+}
+
+const mistaken_timelines = """
+
+  Step 1 with all new, second by second:
+    0 s, power on
+    1 s
+      listening: 1:1 1:2 2:1 2:2 3:1 3:2 4:1 4:2
+    2 s
+      switch 2 has root 1 at cost 4
+      switch 3 has root 1 at cost 4
+      switch 4 has root 2 at cost 4
+      root port: 2:1 3:1 4:2
+    3 s
+      switch 4 has root 1 at cost 8
+      root port: 4:1
+      blocked: 4:2
+      blocking: 4:2
+    16 s
+      learning: 1:1 1:2 2:1 2:2 3:1 3:2 4:1
+    22 s
+      hello too old: 1:1 1:2 2:2 3:2
+    31 s
+      forwarding: 1:1 1:2 2:1 2:2 3:1 3:2 4:1
+    split: 0 s to 31 s
+    loop: never
+    differs from the old: first at 3 s, port 4:1
+
+  Step 2 with all new, second by second:
+    0 s, cut 2:2
+      down: 2:2 4:2
+      blocking: 2:2
+    split: never
+    loop: never
+    differs from the old: first at 0 s, port 4:1
+
+  """
+
+test "with a mistake and no mix, the all-new network is watched" with scenarios {
+  with_tool(() => {
+    input = square.utf8_lossy().replace("send 4 1", "")
+    expect watched(input, [1, 2], "--mistake skip-tie-breaks", 1) == mistaken_timelines
+  })
+}

@@ -105,3 +105,13 @@ pub fn second_by_second(watched: Timeline) -> Text {
 
   text + "  split: {watched.splits}\n  loop: {watched.loops}\n"
 }
+
+pub fn difference_line(old_one: Timeline, watched: Timeline) -> Text {
+  when = if timeline.first_difference(old_one, watched) is some((second, place)) {
+    "first at {second} s, port {watched.start.end(place)}"
+  } else {
+    "never"
+  }
+
+  "  differs from the old: {when}\n"
+}

@@ -1,6 +1,7 @@
 // What happened to one network during one step, second by second.
 import ./audit
 import ./changes { Change }
+import ./compare
 import ./network { Network, Place }
 import ./scenario { Event }
 import ./spans { Second, Spans }
@@ -42,4 +43,34 @@ pub fn Timeline.record(edit self, second: Second, cause: Cause, take network: Ne
   if not is_quiet { @entries.push(entry) }
   @latest = network
   @judge(second)
+}
+
+// A timeline's network, after its first `done` entries.
+type Replay { network: Network, done: Size = 0 }
+
+fn Replay.advance(edit self, entries: [Entry], second: Second) {
+  while entries.get(@done) is some(entry) and entry.second <= second {
+    for change in entry.changes { changes.apply(edit @network, change) }
+    @done += 1
+  }
+}
+
+// Returns the earliest second that ends with a port's role or state different, and the lowest such
+// port. A network whose step is over stays as it is.
+pub fn first_difference(a: Timeline, b: Timeline) -> (Second, Place)? {
+  var seconds: List<Second> = [0]
+  seconds.append(a.entries.map(entry => entry.second) + b.entries.map(entry => entry.second))
+  seconds.sort()
+  seconds.dedup()
+
+  var ours = Replay { network: a.start }, theirs = Replay { network: b.start }
+  for second in seconds {
+    ours.advance(a.entries, second)
+    theirs.advance(b.entries, second)
+    if compare.first_differing_port(ours.network, theirs.network) is some(place) {
+      return (second, place)
+    }
+  }
+
+  none
 }

@@ -32,3 +32,19 @@ test "a hello is too old if a second takes it, but not if an event does" {
   watched.record(1, cause, network)
   expect watched.entries.map(entry => entry.too_old.has(uplink)) == [cause is :tick]
 }
+
+test "timelines are compared as each second ends, even after one of them is over" {
+  network = settled_network(chain(2))
+  var changed = copy network
+  changed.switches[1].ports[0].state = :blocking
+  finished = Timeline.new(network)
+  var busy = Timeline.new(network)
+  busy.record(2, :tick, changed)
+  busy.record(2, :event(:restart(2), none), network)
+  expect first_difference(finished, busy) is none
+
+  busy.record(9, :tick, changed)
+  busy.record(10, :tick, network)
+  expect first_difference(finished, busy) == (9, uplink)
+  expect first_difference(busy, finished) == (9, uplink)
+}

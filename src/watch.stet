@@ -55,14 +55,20 @@ pub fn run(
   last = numbers.max() else return ""
   chosen = Set.of(numbers)
   var text = "", simulator = trial.power_on(lesson, mix.replaced)
+  var all_old: Simulator? = if mix.replaced.is_empty() { none } else { trial.power_on(lesson, []) }
   for at, step in lesson.steps[..last] {
     if not chosen.has(at + 1) {
       _ = trial.play_step(edit simulator, step, decide)
+      if edit all_old is some(other) { _ = trial.play_step(edit other, step, decide) }
       continue
     }
 
+    watched = watch_step(edit simulator, step, decide)
     text.add("\nStep {at + 1} with {mix.name}, second by second:\n")
-    text.add(report.second_by_second(watch_step(edit simulator, step, decide)))
+    text.add(report.second_by_second(watched))
+    if edit all_old is some(other) {
+      text.add(report.difference_line(watch_step(edit other, step, decide), watched))
+    }
   }
 
   text
