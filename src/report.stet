@@ -27,7 +27,7 @@ fn tree_lines(network: Network) -> List<Text> {
   lines
 }
 
-fn frame_line(frame: Frame) -> Text {
+pub fn frame_line(frame: Frame) -> Text {
   fate = if frame.delivery.has_arrived { "arrived" } else { "was lost" }
   cables = frame.delivery.cables.with_noun("cable", "cables")
   warning = if frame.delivery.has_looped { ", and went round a loop" } else { "" }
