@@ -152,6 +152,7 @@ static void set_state(struct sim *sim, struct port *p, enum port_state state)
         frames_forget_port(p);
     p->state = state;
     p->timer = FORWARD_DELAY;
+    sim->has_stirred = 1;
 }
 
 /* A port stops forwarding at once, but only starts after listening and learning. Returns whether
@@ -212,7 +213,7 @@ static int tick(struct sim *sim, decide_fn *decide, void *context)
             else
                 stp_decide(b);
             b->has_news = 0;
-            changed = 1;
+            changed = sim->has_stirred = 1;
         }
         for (i = 0; i < b->port_count; i++)
             changed |= advance_state(sim, &b->ports[i]);
@@ -227,6 +228,18 @@ int64_t sim_run(struct sim *sim, int64_t max_seconds, decide_fn *decide, void *c
 
     for (seconds = 0; seconds < max_seconds; seconds++)
         if (!tick(sim, decide, context))
+            return seconds;
+    return -1;
+}
+
+/* A hello that comes or goes is news, so its switch decides in that same second. */
+int64_t sim_run_until_stir(struct sim *sim, int64_t max_seconds, decide_fn *decide, void *context)
+{
+    int64_t seconds;
+
+    sim->has_stirred = 0;
+    for (seconds = 1; seconds <= max_seconds && sim_run(sim, 1, decide, context) < 0; seconds++)
+        if (sim->has_stirred)
             return seconds;
     return -1;
 }

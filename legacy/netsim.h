@@ -55,6 +55,7 @@ struct sim {
     size_t bridge_count;
     int64_t max_age;
     int has_addresses; /* whether any switch may have learned one */
+    int has_stirred; /* whether a switch has decided, or a port's state was set */
 };
 
 struct cable_end {
@@ -91,6 +92,10 @@ struct port *sim_find_port(const struct sim *sim, struct cable_end end);
 /* Runs the clock until a second passes in which nothing changes, after which nothing ever would.
  * Returns the seconds before that one, or -1 if it didn't come within max_seconds. */
 int64_t sim_run(struct sim *sim, int64_t max_seconds, decide_fn *decide, void *context);
+
+/* Runs the clock through the next second in which more than ages and timers may have changed.
+ * Returns the seconds that it ran, or -1 if the network settled or max_seconds passed first. */
+int64_t sim_run_until_stir(struct sim *sim, int64_t max_seconds, decide_fn *decide, void *context);
 
 /* Cuts or repairs a port's cable. Both ends notice at once. */
 void sim_set_cable(struct sim *sim, struct port *port, int is_up);

@@ -72,21 +72,41 @@ static PortView view_of(const struct port *port) {
   };
 }
 
-static void ask_stet(struct bridge *bridge, void *decide) {
-  // stet_push would hold every list until the whole run was over.
+// The caller frees the list. stet_push would hold every one until the whole run was over.
+static PortView *views_of(const struct bridge *bridge) {
   PortView *views = sim_calloc(bridge->port_count, sizeof *views);
   for (size_t i = 0; i < bridge->port_count; i++) views[i] = view_of(&bridge->ports[i]);
-  Decision decision = call_SimulatorRunDecide(decide, bridge->id, (PortViewList){views, bridge->port_count});
-  free(views);
+  return views;
+}
 
+static void obey(struct bridge *bridge, Decision decision) {
   if (decision.roles.size != bridge->port_count) abort();
   bridge->root = decision.root;
   bridge->cost = decision.cost;
   for (size_t i = 0; i < bridge->port_count; i++) bridge->ports[i].role = (enum port_role)decision.roles.data[i];
 }
 
+static void ask_stet(struct bridge *bridge, void *decide) {
+  PortView *views = views_of(bridge);
+  obey(bridge, call_SimulatorRunDecide(decide, bridge->id, (PortViewList){views, bridge->port_count}));
+  free(views);
+}
+
 static IntOrNone simulator_Simulator_run(Simulator *self, int64_t max_seconds, SimulatorRunDecide *decide) {
   int64_t seconds = sim_run(sim_of(self), max_seconds, ask_stet, decide);
+  return (IntOrNone){.is_some = seconds >= 0, .value = seconds};
+}
+
+// Each operation's callback has a type of its own.
+static void ask_stet_until_stir(struct bridge *bridge, void *decide) {
+  PortView *views = views_of(bridge);
+  obey(bridge, call_SimulatorRunUntilStirDecide(decide, bridge->id, (PortViewList){views, bridge->port_count}));
+  free(views);
+}
+
+static IntOrNone simulator_Simulator_run_until_stir(Simulator *self, int64_t max_seconds,
+                                                    SimulatorRunUntilStirDecide *decide) {
+  int64_t seconds = sim_run_until_stir(sim_of(self), max_seconds, ask_stet_until_stir, decide);
   return (IntOrNone){.is_some = seconds >= 0, .value = seconds};
 }
 

@@ -18,6 +18,14 @@ pub port Simulators {
     decide: nonblocking fn(SwitchId, List<PortView>) -> Decision,
   ) -> Size?
 
+  // Like `run`, but stops after the next second in which the snapshot may have changed, and returns
+  // how many seconds it ran. Returns none if the network settles or `max_seconds` pass first.
+  Simulator.run_until_stir(
+    edit self,
+    max_seconds: Size,
+    decide: nonblocking fn(SwitchId, List<PortView>) -> Decision,
+  ) -> Size?
+
   // Returns the seconds within which a working protocol is sure to settle.
   Simulator.settling_limit(self) readonly -> Size
 

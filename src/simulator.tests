@@ -39,6 +39,16 @@ test "a port listens for 15 seconds and learns for 15 before it forwards" {
   expect simulator.settle() == 0
 }
 
+test "the clock can stop at just the seconds in which more than ages and timers change" {
+  var simulator = Simulator.power_on(chain(2))
+  simulator.replace_election(each(1, 2))
+  limits: List<Size> = [0, 99, 99, 13, 1, 99, 99, Size.largest()]
+
+  // It stops after seconds 1, 2, 16, 22 and 31.
+  expect limits.map(limit => simulator.run_until_stir(limit, election.elect))
+    == [none, 1, 1, none, 1, 6, 9, none]
+}
+
 test "switches and ports are sorted, whatever order they're given in" {
   cables = [cable(end(9, 7), end(4, 2)), cable(end(9, 3), end(4, 5))]
   network = settled(Wiring { switches: [9, 4], cables }).snapshot()

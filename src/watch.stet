@@ -9,7 +9,8 @@ import ./spans { Second }
 import ./timeline { Timeline }
 import ./trial
 
-// Records the seconds after `from`. Once the network has settled, the rest would change nothing.
+// Lets some seconds pass after `from`. A snapshot costs far more than a second does, so the quiet
+// ones get none.
 fn watch_clock(
   edit simulator: Simulator,
   edit watched: Timeline,
@@ -17,8 +18,9 @@ fn watch_clock(
   seconds: Size,
   decide: nonblocking fn(SwitchId, List<PortView>) -> Decision,
 ) {
-  for passed in 1..=seconds {
-    if simulator.run(1, decide) is not none { return }
+  var passed = 0
+  while simulator.run_until_stir(seconds - passed, decide) is some(more) {
+    passed += more
     watched.record(from + passed, :tick, simulator.snapshot())
   }
 }
