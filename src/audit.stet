@@ -33,6 +33,25 @@ pub data Faults { looped: Fault? = none, split: Fault? = none, wrong_root: Fault
 pub fn faults(network: Network) -> Faults {
   require shape.check(network)
 
+  // Each rule has a fault just when it's broken, whatever the others do.
+  claim if has_no_loop(network) {
+    result.looped is none
+  } else {
+    result.looped is some(:has_loop(_, _))
+  }
+
+  claim if has_no_split(network) {
+    result.split is none
+  } else {
+    result.split is some(:is_split(_, _))
+  }
+
+  claim if has_lowest_roots(network) {
+    result.wrong_root is none
+  } else {
+    result.wrong_root is some(:wrong_root(_, _, _))
+  }
+
   var found = Faults {}
   cables = network.cables().filter(place => network.port(place).view.is_up)
   var parts = Groups.new(network.switches.size), trees = Groups.new(network.switches.size)
@@ -43,7 +62,11 @@ pub fn faults(network: Network) -> Faults {
     invariant are_grouped(network, cables[..at], parts.leaders)
       and are_those_that_forward(network, links, cables[..at])
       and are_grouped(network, links, trees.leaders)
-      and is_forest(network, links)
+    invariant if found.looped is none {
+      is_forest(network, links)
+    } else {
+      found.looped is some(:has_loop(_, _)) and not has_no_loop(network)
+    }
 
     far = network.port(near).far
     proof the_next_cable(network, cables, at, links, parts.leaders, trees.leaders)
@@ -58,7 +81,11 @@ pub fn faults(network: Network) -> Faults {
   }
 
   proof the_groups_decide(network, cables, links, parts.leaders, trees.leaders)
-  for near in cables {
+  spec leaders = trees.leaders
+  for at, near in cables {
+    invariant trees.leaders == leaders and found.split is none
+    invariant every cable in cables[..at] { is_inside(network, leaders, cable) }
+
     far = network.port(near).far
     if trees.leader(near.switch_at) != trees.leader(far.switch_at) {
       found.split = :is_split(network.end(near), network.end(far))

@@ -34,7 +34,7 @@ proof fn the_next_cable(
   trees: [Size],
 ) {
   require are_the_cables(network, cables), at < cables.size
-  require are_those_that_forward(network, links, cables[..at]), is_forest(network, links)
+  require are_those_that_forward(network, links, cables[..at])
   require are_grouped(network, cables[..at], parts), are_grouped(network, links, trees)
 
   spec cable = cables[at]
@@ -48,13 +48,16 @@ proof fn the_next_cable(
     if forwards(network, cable) { links + [cable] } else { links },
     cables[..at + 1],
   )
-  claim if trees[near] != trees[far] { is_forest(network, links + [cable]) }
+  claim if trees[near] != trees[far] and is_forest(network, links) {
+    is_forest(network, links + [cable])
+  }
+
   claim if trees[near] == trees[far] and forwards(network, cable) { not has_no_loop(network) }
 
   routes.a_link_merges_two_groups(network, cables[..at], parts, cable)
-  if trees[near] != trees[far] {
+  if trees[near] != trees[far] and is_forest(network, links) {
     routes.a_link_between_groups_closes_no_loop(network, links, trees, cable)
-  } else if forwards(network, cable) {
+  } else if trees[near] == trees[far] and forwards(network, cable) {
     routes.a_link_within_a_group_closes_a_loop(network, links, trees, cable)
     a_loop_of_links_is_a_loop(network, links + [cable])
   }
@@ -120,11 +123,9 @@ proof fn the_groups_decide(
   trees: [Size],
 ) {
   require are_the_cables(network, cables), are_those_that_forward(network, links, cables)
-  require are_grouped(network, cables, parts),
-    are_grouped(network, links, trees),
-    is_forest(network, links)
+  require are_grouped(network, cables, parts), are_grouped(network, links, trees)
 
-  claim has_no_loop(network)
+  claim if is_forest(network, links) { has_no_loop(network) }
   claim has_no_split(network) == every cable in cables { is_inside(network, trees, cable) }
   claim has_lowest_roots(network)
     == every at, switch in network.switches { switch.root == network.switches[parts[at]].id }

@@ -47,6 +47,21 @@ fn run(options: Options) -> u8 {
     any mix in tried { mix.replaced == played.wiring.switches }
   }
 
+  // Whatever is watched, the whole report comes first, on the scenario and the mixes asked for.
+  claim if succeeds {
+    last side_by_side.run returned found
+      and last watch.run returned timelines
+      and io.printed() == found.text.bytes + timelines.bytes
+  }
+
+  claim before side_by_side.run(played, tried, _, _) {
+    (last read_scenario returned lesson and played == lesson)
+      and last lineup.mixes(ids, chosen) returned mixes
+      and ids == played.wiring.switches
+      and chosen == options.chosen
+      and tried == mixes
+  }
+
   lesson = read_scenario(options.file)
   mixes = lineup.mixes(lesson.wiring.switches, options.chosen) catch e {
     fail Failure { message: "--new: there's no switch {e.id}" }
