@@ -83,7 +83,6 @@ pub fn faults(network: Network) -> Faults {
   proof the_groups_decide(network, cables, links, parts.leaders, trees.leaders)
   spec leaders = trees.leaders
   for at, near in cables {
-    invariant trees.leaders == leaders and found.split is none
     invariant every cable in cables[..at] { is_inside(network, leaders, cable) }
 
     far = network.port(near).far

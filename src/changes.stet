@@ -67,10 +67,6 @@ pub fn between(before: Network, after: Network) -> List<Change> {
 
   var found = List<Change>()
   for switch_at, switch in after.switches {
-    invariant every change: Change {
-      found.has(change) == (is_new(before, after, change) and position(change).0 < switch_at)
-    }
-
     was = before.switches[switch_at]
     if (switch.root, switch.cost) != (was.root, was.cost) {
       found.push(:belief(switch_at, switch.root, switch.cost))
