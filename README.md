@@ -12,6 +12,7 @@ Build it with `stet build`, which needs a C compiler. Keep tmp/main.foreign besi
 
     tmp/main examples/campus.net                   # replace one more switch at a time
     tmp/main examples/square.net --new 2 --new 4   # try just this mix, and all new
+    tmp/main examples/square.net --watch 3         # then show step 3 second by second
     tmp/main examples/square.net --mistake skip-tie-breaks
 
 The two elections agree, so `--mistake` is there to give a class something to find. It has the new
@@ -45,6 +46,49 @@ on 200 switches take about 4 seconds, and on 450 about half a minute. For more, 
 
 Step 1 turns the network on. Each line of events is another step, after which the network is left to
 settle. Events on one line happen together, unless `wait` puts some seconds between them.
+
+## Watching a step
+
+`--watch STEP`, which may be repeated, adds a timeline of that step after the report. It shows the
+mix that `--new` chooses, or else all new if there's a `--mistake`, or else all old. Here, repairing
+a cable in a triangle cuts computers off for 28 seconds:
+
+    Step 3 with all old, second by second:
+      0 s, repair 1:1
+        designated: 1:1 2:1
+      1 s
+        listening: 1:1 2:1
+      2 s
+        switch 2 has root 1 at cost 4
+        root port: 2:1
+        designated: 2:2
+      3 s
+        blocked: 3:2
+        blocking: 3:2
+      16 s
+        learning: 1:1 2:1
+      20 s
+        hello too old: 1:1
+      22 s
+        hello too old: 2:2
+      31 s
+        forwarding: 1:1 2:1
+      split: 3 s to 31 s
+      loop: never
+
+The clock starts at 0 in each step, and counts every `wait` in full. Every other event has an entry,
+after that of the second that has just passed. An entry lists a frame's fate and what has changed:
+hellos that aged out, the root and cost that a switch believes in, and ports' roles and states. A
+second with nothing to list is left out. Switches only decide as a second passes, so until then one
+that has just started is its own root, and an uncut port that starts afresh is designated and blocking.
+
+The closing lines judge each second once, after all its events. A span runs to the first second that's
+clear again, or `onward` if the step ends that way.
+
+- `split` is when forwarding links didn't join every two switches that uncut cables join.
+- `loop` is when they had a loop, whether or not a frame met it.
+- `differs from the old`, for a network with new switches, is the earliest second and then the lowest
+  port with a different role or state. A network whose step is over stays as it is.
 
 ## The protocol
 
@@ -83,6 +127,12 @@ and the ports have finished waiting.
   Otherwise it exits with 1. One of the mixes always lists every switch as new.
 - If a port does differ, one is explained. It's in the first mix that differs, at its earliest such
   step, with the lowest switch and then the lowest port. Both networks are taken from that step.
+- The whole report is printed before any timeline. What's watched has no say in the scenario or the
+  mixes that the report is made from, or in the exit code once all is written.
+- Applied in order to a timeline's first snapshot, its changes give exactly the roots, costs, roles and
+  states of its last.
+- A second is in a `split` or `loop` span exactly when the latest snapshot by the end of that second
+  was split or had a loop.
 
 These proofs start from the simulator's snapshots of its networks, and stop short of the report's
 words. Apart from the first, they say nothing about a run that crashes.
@@ -102,6 +152,10 @@ words. Apart from the first, they say nothing about a run that crashes.
   switches that lose one root after another. A script has a grid of 900 lose its root.
 - Reading a scenario, playing its events and choosing the other mixes.
 - That the switches which a mix lists are really given the new election.
+- That a timeline has a snapshot of every moment in which something changes, at the right second, and
+  ends on the network that the report judged. Also which network and steps are watched, which hellos
+  are too old, and when a mix first differs from the old. Generated scenarios' timelines are compared
+  with those of a model that keeps every second.
 - The mistakes, the report and the explanations, including which link or switch a fault names.
 
 ## Where things are
@@ -111,4 +165,5 @@ words. Apart from the first, they say nothing about a run that crashes.
 - src/election.stet is the new election, and src/side_by_side.stet reaches the verdict.
 - src/walks.stet defines a sound tree, and src/audit.stet checks for one. src/rest.stet defines and
   checks being at rest, and src/spanning_tree.stet and src/agreement.stet prove what follows from it.
+- src/watch.stet plays the watched steps again, and src/timeline.stet records them.
 - NOTES.md has the decisions that the spec left open.
