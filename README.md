@@ -122,13 +122,13 @@ and the ports have finished waiting.
   states and forwarding links. So it can't matter which of their switches are old, even in a tie.
 - The check for a sound tree passes all sound trees and nothing else, and a fault that it reports is
   of a rule that's really broken. The check for being at rest is as exact.
-- Once it has written its report, the command exits with 0 if the old network and every mix passed
+- Once it has written its output, the command exits with 0 if the old network and every mix passed
   the checks below, and no port's role or state differed from the old network's after any step.
   Otherwise it exits with 1. One of the mixes always lists every switch as new.
 - If a port does differ, one is explained. It's in the first mix that differs, at its earliest such
   step, with the lowest switch and then the lowest port. Both networks are taken from that step.
-- The whole report is printed before any timeline. What's watched has no say in the scenario or the
-  mixes that the report is made from, or in the exit code once all is written.
+- Whatever is watched, the report is made from the scenario that was read and the usual mixes, and is
+  printed whole before any timeline. Once all is written, the exit code is the report's verdict.
 - Applied in order to a timeline's first snapshot, its changes give exactly the roots, costs, roles and
   states of its last.
 - A second is in a `split` or `loop` span exactly when the latest snapshot by the end of that second
@@ -152,6 +152,7 @@ words. Apart from the first, they say nothing about a run that crashes.
   switches that lose one root after another. A script has a grid of 900 lose its root.
 - Reading a scenario, playing its events and choosing the other mixes.
 - That the switches which a mix lists are really given the new election.
+- That the report is the same, byte for byte, with and without `--watch`.
 - That a timeline has a snapshot of every moment in which something changes, at the right second, and
   ends on the network that the report judged. Also which network and steps are watched, which hellos
   are too old, and when a mix first differs from the old. Generated scenarios' timelines are compared
