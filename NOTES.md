@@ -1,7 +1,7 @@
 # Notes
 
 ## Open questions about the spec
-None.
+- Should `max-age N` hold even if there are more than N switches? It takes the place of the 20 seconds only, so 10 switches with `max-age 6` keep hellos for 10 seconds. With exactly 6, the far end of a chain of 10 would never hear its root, which breaks rule 3.
 
 ## Rules that always hold
 1. Once a network settles, its forwarding links have no loop.
@@ -14,14 +14,16 @@ None.
 8. Watching changes nothing: the report before the timelines, and the exit code, are exactly as without it.
 9. Applied in order to the network as its step began, a timeline's changes give exactly the roots, costs, roles and states with which the step ended.
 10. A second is in a `split` or `loop` span exactly when the network then was split or had a loop.
+11. Every switch, old or new, has the scenario's timers from power on to the end, through restarts, in the report and in timelines. A timer that isn't given is the usual one: `max-age 20`, `forward-delay 15`.
+12. No port starts forwarding until it has listened for the whole forward delay, and then learned for as long.
 
 ## Other rules
 - A loop or a split before a network has settled doesn't fail the run, and nor does a port that only differs then.
 - Two ports differ if their roles or their states do. A different cost alone, or a different time to settle, isn't a difference.
 - A settled network also fails the run if a switch's decision isn't the one that the rules give, or a port holds a stale hello or is still waiting. With `--mistake` that's only asked of the old network, and the mixes just need a sound tree and the same ports.
 - Switches are replaced from the lowest identifier up. The step-by-step story is always the old network's.
-- A hello's age counts from when its root sent it. It's dropped after 20 seconds, or after as many seconds as there are switches if that's more, so that a long chain still hears its root.
-- A step that's still changing after 6 times that age and 60 seconds more is reported as never settling.
+- A hello's age counts from when its root sent it. It's dropped after `max-age` seconds, or after as many seconds as there are switches if that's more, so that a long chain still hears its root.
+- A step that's still changing after 6 times that age plus 4 times the forward delay is reported as never settling.
 - A step's time counts from the end of its last event, and includes waiting for stale hellos to age out.
 - A timeline's clock counts from the start of its step, so it includes the waits. They may add up to more than 2^63 seconds.
 - A hello that a cut or a restart clears isn't listed as too old. One that's replaced by a hello that arrives too old is.
