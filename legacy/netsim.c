@@ -65,14 +65,15 @@ static void plug(struct port *p, struct port *far, int64_t cost)
 }
 
 struct sim *sim_create(const int64_t *ids, size_t id_count,
-                       const struct cable *cables, size_t cable_count)
+                       const struct cable *cables, size_t cable_count, struct timers timers)
 {
     struct sim *sim = sim_calloc(1, sizeof(struct sim));
     size_t i;
 
     /* A hello ages a second on each cable, and may have to cross one for each switch. With a fixed
      * limit, the far end of a long chain would never hear of the root. */
-    sim->max_age = id_count > MIN_MAX_AGE ? (int64_t)id_count : MIN_MAX_AGE;
+    sim->max_age = (int64_t)id_count > timers.max_age ? (int64_t)id_count : timers.max_age;
+    sim->forward_delay = timers.forward_delay;
 
     sim->bridges = sim_calloc(id_count, sizeof(struct bridge));
     sim->bridge_count = id_count;
@@ -151,7 +152,7 @@ static void set_state(struct sim *sim, struct port *p, enum port_state state)
     else if (p->state == STATE_LEARNING)
         frames_forget_port(p);
     p->state = state;
-    p->timer = FORWARD_DELAY;
+    p->timer = sim->forward_delay;
     sim->has_stirred = 1;
 }
 
@@ -248,7 +249,7 @@ int64_t sim_run_until_stir(struct sim *sim, int64_t max_seconds, decide_fn *deci
  * within as long again. Then the last ports listen and learn. The limit is twice all that. */
 int64_t sim_settling_limit(const struct sim *sim)
 {
-    return 2 * (3 * sim->max_age + 2 * FORWARD_DELAY);
+    return 2 * (3 * sim->max_age + 2 * sim->forward_delay);
 }
 
 static void reset_port(struct sim *sim, struct port *p, int is_up)

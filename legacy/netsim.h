@@ -5,9 +5,6 @@
 #include <stddef.h>
 #include <stdint.h>
 
-#define MIN_MAX_AGE   20 /* seconds before a hello is too old, in a small network */
-#define FORWARD_DELAY 15 /* seconds that a port listens, and then again learns */
-
 enum port_role { ROLE_ROOT, ROLE_DESIGNATED, ROLE_BLOCKED, ROLE_DOWN };
 enum port_state { STATE_BLOCKING, STATE_LISTENING, STATE_LEARNING, STATE_FORWARDING };
 
@@ -50,10 +47,17 @@ struct bridge {
     struct address *addresses;
 };
 
+/* Every switch has the same timers. Both have to be positive. */
+struct timers {
+    int max_age;       /* seconds before a hello is too old, in a small network */
+    int forward_delay; /* seconds that a port listens, and then again learns */
+};
+
 struct sim {
     struct bridge *bridges; /* in order of id */
     size_t bridge_count;
     int64_t max_age;
+    int forward_delay;
     int has_addresses; /* whether any switch may have learned one */
     int has_stirred; /* whether a switch has decided, or a port's state was set */
 };
@@ -81,7 +85,7 @@ typedef void decide_fn(struct bridge *bridge, void *context);
 
 /* Returns NULL if an id or a port is used twice, or a cable ends at no switch. */
 struct sim *sim_create(const int64_t *ids, size_t id_count,
-                       const struct cable *cables, size_t cable_count);
+                       const struct cable *cables, size_t cable_count, struct timers timers);
 void sim_destroy(struct sim *sim);
 void *sim_calloc(size_t count, size_t size); /* aborts if memory runs out */
 

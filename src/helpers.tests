@@ -1,7 +1,7 @@
 // Ways to write down networks in tests.
 import random
 import ./election { CableCost, PortNumber, SwitchId, max_cable_cost }
-import ./network { Cable, End, Network, Wiring }
+import ./network { Cable, End, Network, Timers, Wiring }
 import ./simulator { Simulator }
 
 pub fn end(switch_id: SwitchId, port: PortNumber) -> End { End { switch_id, port } }
@@ -77,7 +77,7 @@ pub fn mesh(edit rng: random.Rng, count: Size, reach: Size, costs: [CableCost]) 
 
 // Returns the network as its old switches leave it.
 pub fn settled_network(wiring: Wiring) -> Network {
-  var simulator = Simulator.power_on(wiring)
+  var simulator = Simulator.power_on(wiring, Timers {})
   expect simulator.run(simulator.settling_limit(), election.elect) is not none
   simulator.snapshot()
 }

@@ -12,6 +12,15 @@ pub End is Shown {
 pub data Cable { a: End, b: End, cost: CableCost }
 pub data Wiring { switches: List<SwitchId>, cables: List<Cable> }
 
+// The seconds for which a hello lasts, unless there are more switches than that.
+pub type MaxAge = Int where 6 <= it <= 40
+
+// The seconds for which a port listens, and then again learns.
+pub type ForwardDelay = Int where 4 <= it <= 30
+
+// Every switch of a network has the same timers.
+pub data Timers { max_age: MaxAge = 20, forward_delay: ForwardDelay = 15 }
+
 // A port by its positions in a Network's lists.
 pub data Place { switch_at: Size, port_at: Size }
 

@@ -18,14 +18,15 @@ static void simulator_free_Simulator(Simulator *self) { sim_destroy(sim_of(self)
 
 static struct cable_end cable_end_of(End end) { return (struct cable_end){end.switch_id, end.port}; }
 
-static StetOutcome simulator_Simulator_power_on(Wiring wiring, StetOutcome ok(Simulator *result)) {
+static StetOutcome simulator_Simulator_power_on(Wiring wiring, Timers timers, StetOutcome ok(Simulator *result)) {
   struct cable *cables = sim_calloc(wiring.cables.size, sizeof *cables);
   for (size_t i = 0; i < wiring.cables.size; i++) {
     Cable cable = wiring.cables.data[i];
     cables[i] = (struct cable){cable_end_of(cable.a), cable_end_of(cable.b), cable.cost};
   }
 
-  struct sim *sim = sim_create(wiring.switches.data, wiring.switches.size, cables, wiring.cables.size);
+  struct sim *sim = sim_create(wiring.switches.data, wiring.switches.size, cables, wiring.cables.size,
+                               (struct timers){.max_age = timers.max_age, .forward_delay = timers.forward_delay});
   free(cables);
   return sim ? ok((Simulator *)sim) : stet_fail("the wiring is impossible");
 }

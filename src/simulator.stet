@@ -1,13 +1,13 @@
 // The old C simulator in legacy/, which has the cables and the clock. simulator.c answers the port.
 import glue
 import ./election { Decision, PortView, SwitchId }
-import ./network { Delivery, End, Network, Wiring }
+import ./network { Delivery, End, Network, Timers, Wiring }
 
 pub foreign type Simulator
 
 pub port Simulators {
   // Fails if a switch or a port is used twice, or a cable ends at no switch.
-  Simulator.power_on(wiring: Wiring) -> Simulator fails glue.LibraryError
+  Simulator.power_on(wiring: Wiring, timers: Timers) -> Simulator fails glue.LibraryError
 
   // Runs until the network has settled, and returns how many seconds that took. Returns none if
   // it's still changing after `max_seconds`. Whenever a replaced switch has news on its ports, it

@@ -4,9 +4,9 @@ import ./election
 import ./helpers {
   DrawnCable, SmallId, cable, chain, dear_costs, drawn_wiring, end, idle_ports, mesh, ring,
 }
-import ./mistakes
+import ./mistakes { Mistake }
 import ./model
-import ./network { Port }
+import ./network { Port, State }
 import ./rest
 
 fn Simulator.wait(edit self, seconds: Size) -> Size? { @run(seconds, election.elect) }
@@ -15,8 +15,8 @@ fn Simulator.settle(edit self) -> Size {
   @wait(@settling_limit()) else panic("the network didn't settle")
 }
 
-fn settled(wiring: Wiring) -> Simulator {
-  var simulator = Simulator.power_on(wiring)
+fn settled(wiring: Wiring, timers: Timers = Timers {}) -> Simulator {
+  var simulator = Simulator.power_on(wiring, timers)
   _ = simulator.settle()
   simulator
 }
@@ -29,7 +29,7 @@ test "a ring blocks the port that's furthest from the root" {
 }
 
 test "a port listens for 15 seconds and learns for 15 before it forwards" {
-  var simulator = Simulator.power_on(chain(2))
+  var simulator = Simulator.power_on(chain(2), Timers {})
   for (seconds, state) in [(1, "listening"), (14, "listening"), (1, "learning"), (14, "learning")] {
     expect simulator.wait(seconds) is none
     expect simulator.snapshot().switches[1].ports[0].state.name == state
@@ -40,7 +40,7 @@ test "a port listens for 15 seconds and learns for 15 before it forwards" {
 }
 
 test "the clock can stop at just the seconds in which more than ages and timers change" {
-  var simulator = Simulator.power_on(chain(2))
+  var simulator = Simulator.power_on(chain(2), Timers {})
   simulator.replace_election(each(1, 2))
   limits: List<Size> = [0, 99, 99, 13, 1, 99, 99, Size.largest()]
 
@@ -78,7 +78,7 @@ test "impossible wiring is refused" {
     Wiring { switches: [1], cables: [cable(end(1, 1), end(1, 1))] },
   )
 
-  expect Simulator.power_on(wiring) fails glue.LibraryError { .. }
+  expect Simulator.power_on(wiring, Timers {}) fails glue.LibraryError { .. }
 }
 
 test "a cut wakes the spare link, and a repair blocks it again" {
@@ -127,7 +127,7 @@ fn Simulator.heard_at(self, switch_at: Size, port_at: Size) -> election.Hello? {
 // port.
 test "a port keeps a hello that's no longer sent, for 20 seconds or as many as there are switches" {
   (count, max_age) = each((2, 20), (20, 20), (21, 21), (50, 50))
-  var simulator = Simulator.power_on(chain(count))
+  var simulator = Simulator.power_on(chain(count), Timers {})
   _ = simulator.wait(1)
   for _ in 0..max_age {
     _ = simulator.wait(1)
@@ -139,9 +139,31 @@ test "a port keeps a hello that's no longer sent, for 20 seconds or as many as t
   expect simulator.heard_at(0, 0) is none
 }
 
+test "max_age takes the place of those 20 seconds, for old and new switches, even after a restart" {
+  (max_age, count, limit) = each((6, 2, 6), (6, 6, 6), (6, 7, 7), (40, 21, 40), (40, 41, 41))
+  var simulator = Simulator.power_on(chain(count), Timers { max_age })
+  if each(false, true) { simulator.replace_election(1) }
+  for _ in 0..2 {
+    _ = simulator.wait(1 + limit)
+    expect simulator.heard_at(0, 0) is not none
+    _ = simulator.wait(1)
+    expect simulator.heard_at(0, 0) is none
+
+    for id in 1..=count { simulator.restart(id) }
+  }
+}
+
+test "a chain that's longer than max_age hears its root, and blocks a spare cable at its end" {
+  count = each(6, 7, 8, 20, 50)
+  var wiring = chain(count)
+  wiring.cables.push(cable(end(count, 8), end(count, 9)))
+  network = settled(wiring, Timers { max_age: 6, forward_delay: each(4, 30) }).snapshot()
+  expect network.switches.all(switch => switch.root == 1) and idle_ports(network) == "{count}:9"
+}
+
 // Switch 3 passes on the root's first hello in the next second, and then blocks that port.
 test "a hello's age counts from when its root sent it" {
-  var simulator = Simulator.power_on(ring(3))
+  var simulator = Simulator.power_on(ring(3), Timers {})
   _ = simulator.wait(21)
   expect simulator.heard_at(1, 1) == election.Hello { root: 1, cost: 1, sender: 3, sender_port: 1 }
   _ = simulator.wait(1)
@@ -149,7 +171,7 @@ test "a hello's age counts from when its root sent it" {
 }
 
 test "a network hasn't settled while a hello is still aging, though every port forwards" {
-  var simulator = Simulator.power_on(chain(50))
+  var simulator = Simulator.power_on(chain(50), Timers {})
   expect simulator.wait(40) is none and idle_ports(simulator.snapshot()) == ""
   expect simulator.settle() == 12
 }
@@ -227,9 +249,14 @@ fn Simulator.undergo(edit self, upset: Upset, wiring: Wiring, edit cut: Set<Int>
 
 // Puts an old and a mixed network through the same upsets, and returns each state that they settle
 // in.
-fn settle_in_step(wiring: Wiring, replaced: [SwitchId], upsets: [Upset]) -> List<Network> {
-  var rests = List<Network>()
-  var old_network = Simulator.power_on(wiring), mixed = Simulator.power_on(wiring), cut = Set<Int>()
+fn settle_in_step(
+  wiring: Wiring,
+  replaced: [SwitchId],
+  upsets: [Upset],
+  timers: Timers = Timers {},
+) -> List<Network> {
+  var rests = List<Network>(), cut = Set<Int>()
+  var old_network = Simulator.power_on(wiring, timers), mixed = Simulator.power_on(wiring, timers)
   for id in replaced { mixed.replace_election(id) }
   for upset in upsets + [Upset.settle] {
     old_network.undergo(upset, wiring, edit cut)
@@ -246,8 +273,10 @@ test "old and mixed networks keep in step and settle as the model does, whatever
   drawn: List<DrawnCable>,
   replaced: List<SmallId>,
   upsets: List<Upset>,
+  tuned: Timers,
 ) {
-  rests = settle_in_step(drawn_wiring(drawn), replaced.map(id => id), upsets)
+  timers = each(Timers {}, tuned)
+  rests = settle_in_step(drawn_wiring(drawn), replaced.map(id => id), upsets, timers)
   claim every network in rests { rest.is_settled(network) }
 }
 
@@ -272,6 +301,57 @@ test "old and new switches take the cheaper path, whichever bit of its cost make
   _ = settle_in_step(Wiring { switches: [1, 2, 3], cables }, [1, 2, 3], [])
 }
 
+// Adds each port's state to its history, and looks back from any that has just started forwarding.
+fn note_states(edit histories: List<List<State>>, network: Network, delay: Size) {
+  waited =
+    [State.blocking] + List.filled(delay, State.listening) + List.filled(delay, State.learning)
+  for at, place in network.places() {
+    state = network.port(place).state
+    if state == :forwarding and histories[at].last() != :forwarding {
+      expect histories[at].last_items(waited.size) == waited
+    }
+
+    histories[at].push(state)
+  }
+}
+
+type FewCables = List<DrawnCable> where it.size <= 12
+type FewUpsets = List<Upset> where it.size <= 12
+
+test "whatever happens, a port only forwards after a whole delay of listening and one of learning" (
+  drawn: FewCables,
+  replaced: List<SmallId>,
+  mistake: Mistake?,
+  upsets: FewUpsets,
+  timers: Timers,
+) {
+  wiring = drawn_wiring(drawn)
+  var simulator = Simulator.power_on(wiring, timers), cut = Set<Int>()
+  for id in replaced { simulator.replace_election(id) }
+  var histories = List.filled(2 * drawn.size, List.filled(1, State.blocking))
+  for upset in upsets + [Upset.settle] {
+    seconds = match upset {
+      :wait(pause) => pause
+      :settle => simulator.settling_limit()
+      else => {
+        simulator.undergo(upset, wiring, edit cut)
+        0
+      }
+    }
+
+    // An event takes no time, but a port that it blocks has to start again.
+    network = simulator.snapshot()
+    for at, place in network.places() {
+      if network.port(place).state == :blocking { histories[at] = [State.blocking] }
+    }
+
+    for _ in 0..seconds {
+      if simulator.run(1, (id, ports) => mistakes.elect(mistake, id, ports)) is not none { break }
+      note_states(edit histories, simulator.snapshot(), timers.forward_delay)
+    }
+  }
+}
+
 // The settling limit is twice what a working protocol needs, so this allows only half of it.
 fn Simulator.expect_to_settle(edit self, wiring: Wiring, cut: Set<Int>) {
   expect @wait(@settling_limit() / 2 + 1) is not none
@@ -286,12 +366,18 @@ fn Simulator.cut_off(edit self, id: SwitchId, wiring: Wiring, edit cut: Set<Int>
   }
 }
 
-// The age limit grows past 20 switches, and a lost root's rumor has many loops to go round.
-fn lose_roots(seed: u32, count: Size, reach: Size, costs: [election.CableCost]) {
+// The age limit grows with the switches, and a lost root's rumor has many loops to go round.
+fn lose_roots(
+  seed: u32,
+  count: Size,
+  reach: Size,
+  costs: [election.CableCost],
+  timers: Timers = Timers {},
+) {
   var rng = random.new(seed), cut = Set<Int>()
   wiring = mesh(edit rng, count, reach, costs)
   heirs = wiring.switches.sorted()
-  var simulator = Simulator.power_on(wiring)
+  var simulator = Simulator.power_on(wiring, timers)
   for id in heirs.filter(_ => rng.chance(0.5)) { simulator.replace_election(id) }
   simulator.expect_to_settle(wiring, cut)
 
@@ -327,13 +413,33 @@ test "so does one of 200 switches, whether it's a chain of loops or a tangle" {
   lose_roots(1, 200, reach: each(1, 200), costs: [1, 2, 19])
 }
 
+// These are on both sides of every `max_age`.
+type TunedMeshSize = Int where 4 <= it <= 45
+
+test "so does a mesh with any timers" (
+  seed: u32,
+  count: TunedMeshSize,
+  is_thin: Bool,
+  timers: Timers,
+) {
+  lose_roots(seed, count, if is_thin { 2 } else { count }, [1, 2, 19], timers)
+}
+
 test "the settling limit is 6 times the age limit and 60 seconds more" {
   (count, limit) = each((1, 180), (20, 180), (21, 186), (100, 660))
-  expect Simulator.power_on(chain(count)).settling_limit() == limit
+  expect Simulator.power_on(chain(count), Timers {}).settling_limit() == limit
+}
+
+test "with other timers, it's 6 times the age limit plus 4 times the delay" {
+  (count, max_age, forward_delay, limit) =
+    each((2, 6, 4, 52), (7, 6, 4, 58), (2, 6, 30, 156), (2, 40, 4, 256), (41, 40, 30, 366))
+
+  expect Simulator.power_on(chain(count), Timers { max_age, forward_delay }).settling_limit()
+    == limit
 }
 
 test "only the replaced switches ask, and their answers are obeyed" {
-  var simulator = Simulator.power_on(chain(3)), askers = Set<Int>()
+  var simulator = Simulator.power_on(chain(3), Timers {}), askers = Set<Int>()
   simulator.replace_election(2)
   seconds = simulator.run(100, (id, ports) => {
     askers.add(id)
@@ -436,7 +542,9 @@ test "a port that's blocked while it's learning takes just its own addresses wit
 test "whichever second frames are sent in, a settled network's addresses all lead the right way" (
   seed: u32,
   upset: Upset,
+  tuned: Timers,
 ) {
+  timers = each(Timers {}, tuned)
   var rng = random.new(seed)
   var wiring = mesh(edit rng, 5, reach: 3, costs: [1, 2, 19])
   root = wiring.switches.sorted()[0]
@@ -447,7 +555,7 @@ test "whichever second frames are sent in, a settled network's addresses all lea
     [uplink] + wiring.cables.filter(one => one.a.switch_id != root and one.b.switch_id != root)
 
   for second in 0..60 {
-    var simulator = settled(wiring), cut = Set<Int>()
+    var simulator = settled(wiring, timers), cut = Set<Int>()
     simulator.cut_off(root, wiring, edit cut)
     simulator.undergo(upset, wiring, edit cut)
     _ = simulator.wait(second)
@@ -466,7 +574,7 @@ test "a frame is flooded only as far as a switch that has learned its address" {
 }
 
 test "where no port is blocked, a frame reaches a switch twice, and still comes to an end" {
-  var simulator = Simulator.power_on(ring(4))
+  var simulator = Simulator.power_on(ring(4), Timers {})
   for id in 1..=4 { simulator.replace_election(id) }
   _ = simulator.run(100, (id, ports) => mistakes.elect(:never_block, id, ports))
   expect simulator.send(1, 3) == Delivery { has_arrived: true, has_looped: true, cables: 4 }
