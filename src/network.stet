@@ -13,10 +13,14 @@ pub data Cable { a: End, b: End, cost: CableCost }
 pub data Wiring { switches: List<SwitchId>, cables: List<Cable> }
 
 // The seconds for which a hello lasts, unless there are more switches than that.
-pub type MaxAge = Int where 6 <= it <= 40
+pub const shortest_age = 6
+pub const longest_age = 40
+pub type MaxAge = Int where shortest_age <= it <= longest_age
 
 // The seconds for which a port listens, and then again learns.
-pub type ForwardDelay = Int where 4 <= it <= 30
+pub const shortest_delay = 4
+pub const longest_delay = 30
+pub type ForwardDelay = Int where shortest_delay <= it <= longest_delay
 
 // Every switch of a network has the same timers.
 pub data Timers { max_age: MaxAge = 20, forward_delay: ForwardDelay = 15 }

@@ -1,6 +1,6 @@
-// Reads a scenario: how a network is wired, and then what happens to it. README.md has the format.
+// Reads a scenario: a network's wiring and timers, and then its events. README.md has the format.
 import ./election { CableCost, SwitchId, max_cable_cost }
-import ./network { Cable, End, Wiring }
+import ./network { Cable, End, ForwardDelay, MaxAge, Timers, Wiring }
 
 pub type Event =
   | cut(End)
@@ -30,7 +30,11 @@ pub fn Step.title(self) -> Text {
 
 // Only `parse` makes one, so every switch and port that it names exists, and none is used twice.
 // The first step has no events, and stands for turning the network on.
-pub type Scenario { pub readonly wiring: Wiring, pub readonly steps: List<Step> }
+pub type Scenario {
+  pub readonly wiring: Wiring,
+  pub readonly timers: Timers,
+  pub readonly steps: List<Step>,
+}
 
 pub data Invalid { message: Text }
 
@@ -38,6 +42,8 @@ type Parser {
   switches: Set<SwitchId> = Set(),
   ends: Set<End> = Set(),
   cables: List<Cable> = [],
+  max_age: MaxAge? = none,
+  forward_delay: ForwardDelay? = none,
   steps: List<Step> = [],
 }
 
@@ -97,6 +103,15 @@ fn Parser.add_cable(edit self, words: [Str]) {
   @cables.push(Cable { a, b, cost })
 }
 
+// Returns the seconds on a timer's line. `earlier` is what another line has set that timer to.
+fn Parser.timer(self, words: [Str], earlier: Int?, low: Int, high: Int) -> Int {
+  [name, number] = words else fail invalid("expected \"{words[0]} SECONDS\"")
+  seconds = parse_number(number, "seconds", low, high)
+  if not @steps.is_empty() { fail invalid("{name} has to come before the first event") }
+  if earlier is not none { fail invalid("{name} is already set") }
+  seconds
+}
+
 fn Parser.event(self, text: Str) -> Event {
   match text.words().list() {
     ["cut", end] => :cut(@plugged_end(end))
@@ -119,6 +134,9 @@ fn Parser.add_line(edit self, line: Str) {
       fail invalid("switches and cables have to come before the first event")
     ["switch", ..] => @add_switches(words[1..])
     ["cable", ..] => @add_cable(words[1..])
+    ["max-age", ..] => @max_age = @timer(words, @max_age, network.shortest_age, network.longest_age)
+    ["forward-delay", ..] =>
+      @forward_delay = @timer(words, @forward_delay, network.shortest_delay, network.longest_delay)
     else => {
       var events = List<Event>()
       for text in line.split(',') { events.push(@event(text)) }
@@ -134,8 +152,13 @@ pub fn parse(text: Str) -> Scenario {
   }
 
   if parser.switches.is_empty() { fail invalid("there are no switches") }
+  usual = Timers {}
   Scenario {
     wiring: Wiring { switches: parser.switches.keys().sorted(), cables: parser.cables },
+    timers: Timers {
+      max_age: parser.max_age else usual.max_age,
+      forward_delay: parser.forward_delay else usual.forward_delay,
+    },
     steps: [Step { events: [] }] + parser.steps,
   }
 }

@@ -54,8 +54,50 @@ test "a line of the wrong shape is refused" {
   expect refusal(pair + line).starts_with("line 3: expected ")
 }
 
+test "either timer may be set, anywhere before the first event, and neither is a step" {
+  (given, max_age, forward_delay) = each(
+    ("", 20, 15),
+    ("max-age 6", 6, 15),
+    ("forward-delay 4", 20, 4),
+    ("max-age 40\nforward-delay 4", 40, 4),
+    ("\tforward-delay  30 # slow\r\nmax-age 010", 10, 30),
+  )
+
+  var lines: List<Text> = ["switch 1 2", "cable 1:1 2:1", "cut 1:1"]
+  lines.insert(each(0..3), given)
+  scenario = parse(lines.join("\n"))
+  expect scenario.timers == Timers { max_age, forward_delay }
+  expect scenario.steps.map(step => step.title()) == ["power on", "cut 1:1"]
+}
+
+test "a timer out of range is refused with its range" {
+  age = each("5", "41", "0", "-10", "+10", "7.5", "10s", "4294967306", "99999999999999999999")
+  expect refusal("{pair}max-age {age}")
+    == "line 3: expected seconds from 6 to 40, but found \"{age}\""
+
+  // That's so even if the line is also repeated or late.
+  (before, delay) = (each("", "forward-delay 9", "cut 1:1"), each(3, 31))
+  expect refusal("{pair}{before}\nforward-delay {delay}")
+    == "line 4: expected seconds from 4 to 30, but found \"{delay}\""
+}
+
+test "a timer is set once at most, even to its usual value, and never after an event" {
+  (name, usual) = each(("max-age", 20), ("forward-delay", 15))
+  expect refusal("{name} {usual}\n{pair}{name} {each(usual, 10)}")
+    == "line 4: {name} is already set"
+  expect refusal("{pair}wait 0\n{name} 10") == "line 4: {name} has to come before the first event"
+}
+
+test "a timer has one number, and a line to itself" {
+  name = each("max-age", "forward-delay")
+  rest = each("", "10 10", "10, cut 1:1", "10, max-age 10")
+  expect refusal("{pair}{name} {rest}") == "line 3: expected \"{name} SECONDS\""
+  expect refusal("{pair}cut 1:1, {name} 10").starts_with("line 3: expected cut ")
+}
+
 test "damaged text is read or refused, and never panics" (position: u16, damage: Text) {
-  text = "{pair}cable 1:2 2:2 cost 4\ncut 1:1, wait 5, repair 1:1, restart 2, send 1 2\n"
+  timers = each("", "max-age 10\nforward-delay 7\n")
+  text = "{pair}{timers}cable 1:2 2:2 cost 4\ncut 1:1, wait 5, repair 1:1, restart 2, send 1 2\n"
   at = Int(position) % text.size
   _ = refusal(text[..at] + damage + text[at + 1..])
 }

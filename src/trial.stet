@@ -1,6 +1,6 @@
 // Plays a scenario on the simulator.
 import ./election { Decision, PortView, SwitchId }
-import ./network { Delivery, Network, Timers }
+import ./network { Delivery, Network }
 import ./scenario { Event, Scenario, Step }
 import ./simulator { Simulator }
 
@@ -12,7 +12,7 @@ pub data Outcome { seconds: Size?, network: Network, frames: List<Frame> }
 
 // The replaced switches have to be in the scenario.
 pub fn power_on(scenario: Scenario, replaced: [SwitchId]) -> Simulator {
-  var simulator = Simulator.power_on(scenario.wiring, Timers {}) catch _ {
+  var simulator = Simulator.power_on(scenario.wiring, scenario.timers) catch _ {
     panic("a Scenario's wiring has been checked")
   }
 

@@ -1,7 +1,7 @@
 // Compares the timelines with a slow model, which keeps the network of every second, quiet or not.
 import ./helpers { DrawnCable, SmallId, drawn_wiring }
 import ./mistakes { Mistake }
-import ./network { Network, Place }
+import ./network { Network, Place, Timers }
 
 fn port_line(label: Str, network: Network, is_listed: fn(Place) -> Bool) -> Text {
   names = network.places().filter(is_listed).map(place => "{network.end(place)}")
@@ -176,11 +176,13 @@ test "every timeline is the model's, whatever the mix, the mistake and the steps
   mistake: Mistake?,
   is_first_watched: Bool,
   steps: DrawnSteps,
+  timers: Timers,
 ) {
   set_time_limit(120s)
   cables = drawn_wiring([first] + others).cables
   var lines: List<Text> = ["switch 1 2 3 4 5 6 7"], numbers = List<Int>()
   lines.append(cables.map(one => "cable {one.a} {one.b} cost {one.cost}"))
+  lines.push(each("", "max-age {timers.max_age}\nforward-delay {timers.forward_delay}"))
   if is_first_watched { numbers.push(1) }
   for at, (events, is_watched) in steps {
     if is_watched { numbers.push(at + 2) }
