@@ -62,6 +62,9 @@ fn run(options: Options) -> u8 {
       and tried == mixes
   }
 
+  // The timelines are of the report's scenario, and so have its timers.
+  claim before watch.run(shown, _, _, _) { last read_scenario returned lesson and shown == lesson }
+
   lesson = read_scenario(options.file)
   mixes = lineup.mixes(lesson.wiring.switches, options.chosen) catch e {
     fail Failure { message: "--new: there's no switch {e.id}" }

@@ -5,6 +5,7 @@ import ./explain
 import ./lineup { Mix }
 import ./report
 import ./scenario { Scenario }
+import ./simulator { Simulators }
 import ./trial { Outcome }
 
 // It has passed if every network kept the rules, and none differed from the old one.
@@ -42,6 +43,9 @@ pub fn run(
     played == lesson
       and if turn == 0 { replaced.is_empty() } else { mixes.get(turn - 1)?.replaced == replaced }
   }
+
+  // Every network is turned on with the lesson's timers.
+  claim before Simulators.power_on(_, timers) { timers == lesson.timers }
 
   // Each mix is compared with the old network, before the next is played.
   claim compare.first_difference.calls.size == mixes.size

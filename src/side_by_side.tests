@@ -1,5 +1,4 @@
 import ./helpers { chain, settled_network }
-import ./simulator { Simulators }
 
 const pair = "switch 1 2\ncable 1:1 2:1"
 

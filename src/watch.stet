@@ -4,7 +4,7 @@ import ./election { Decision, PortView, SwitchId }
 import ./lineup { Mix }
 import ./report
 import ./scenario { Scenario, Step }
-import ./simulator { Simulator }
+import ./simulator { Simulator, Simulators }
 import ./spans { Second }
 import ./timeline { Timeline }
 import ./trial
@@ -54,6 +54,9 @@ pub fn run(
   numbers: [Int],
   decide: nonblocking fn(SwitchId, List<PortView>) -> Decision,
 ) -> Text {
+  // The watched network has the lesson's timers, and so does the old one that it's compared with.
+  claim before Simulators.power_on(_, timers) { timers == lesson.timers }
+
   last = numbers.max() else return ""
   chosen = Set.of(numbers)
   var text = "", simulator = trial.power_on(lesson, mix.replaced)
