@@ -47,6 +47,25 @@ on 200 switches take about 4 seconds, and on 450 about half a minute. For more, 
 Step 1 turns the network on. Each line of events is another step, after which the network is left to
 settle. Events on one line happen together, unless `wait` puts some seconds between them.
 
+## Setting the timers
+
+    max-age 10               # A hello lasts 10 seconds.
+    forward-delay 7          # A port listens for 7 seconds, and then learns for 7.
+
+- `max-age N` takes the place of the usual 20 seconds for which a hello lasts. N is a whole number
+  from 6 to 40. If there are more than N switches, a hello lasts as many seconds as there are switches,
+  so that the far end of a long chain still hears its root.
+- `forward-delay N` takes the place of the usual 15 seconds for which a port listens, and the 15 for
+  which it learns. N is a whole number from 4 to 30.
+
+Each holds for every switch, old or new, from power on to the end of the scenario, and through
+restarts. Give either or both, once at most, anywhere before the first event. Neither is a step. A
+timer line that can't be accepted gives exit code 2, no report, and a message with its line number.
+
+With `forward-delay 4`, the repair in the timeline below splits the triangle only from 3 s to 9 s.
+Real switches refuse a delay that's so short for the age. It's allowed here, so that a class can see
+why ports wait: even four switches can then loop while they settle.
+
 ## Watching a step
 
 `--watch STEP`, which may be repeated, adds a timeline of that step after the report. It shows the
@@ -102,11 +121,12 @@ cost to get there. A port keeps the last hello that it heard, until that's too o
 3. Any other port is **blocked** if the hello that it hears beats the one that it would send, by root,
    cost, sending switch and then sending port. Otherwise it's **designated**.
 
-A root or designated port listens for 15 seconds and learns for 15, and then forwards. A network has
-settled when a second passes in which nothing changes.
+A root or designated port listens for the forward delay, which is usually 15 seconds, learns for as
+long, and then forwards. A network has settled when a second passes in which nothing changes.
 
-A network of more than about 30 switches, connected or not, may loop while it settles, since a lost
-root's hellos then last longer than a port waits. That doesn't fail the run.
+A network may loop while it settles, if a lost root's hellos last longer than a port waits. With the
+usual timers that takes more than about 30 switches, connected or not. With a short delay or a long
+age, a few are enough. That doesn't fail the run.
 
 ## What's proved, and what isn't
 
@@ -129,6 +149,8 @@ and the ports have finished waiting.
   step, with the lowest switch and then the lowest port. Both networks are taken from that step.
 - Whatever is watched, the report is made from the scenario that was read and the usual mixes, and is
   printed whole before any timeline. Once all is written, the exit code is the report's verdict.
+- Every network, in the report and in the timelines, is turned on with the timers of the scenario that
+  was read. What the simulator does with them is only tested.
 - Applied in order to a timeline's first snapshot, its changes give exactly the roots, costs, roles and
   states of its last.
 - A second is in a `split` or `loop` span exactly when the latest snapshot by the end of that second
@@ -150,7 +172,10 @@ words. Apart from the first, they say nothing about a run that crashes.
 - That networks always do come to rest. Generated ones are cut, repaired and restarted, and compared
   with a model. They include the dearest cables, the highest identifiers, and meshes of up to 200
   switches that lose one root after another. A script has a grid of 900 lose its root.
-- Reading a scenario, playing its events and choosing the other mixes.
+- That old and new switches keep to the timers, even after a restart. Generated networks with any
+  timers have to come to rest as the model does, and no port may start forwarding until it has listened
+  for the whole delay and then learned for as long.
+- Reading a scenario and its timers, playing its events and choosing the other mixes.
 - That the switches which a mix lists are really given the new election.
 - That the report is the same, byte for byte, with and without `--watch`.
 - That a timeline has a snapshot of every moment in which something changes, at the right second, and
