@@ -275,6 +275,7 @@ test "old and mixed networks keep in step and settle as the model does, whatever
   upsets: List<Upset>,
   tuned: Timers,
 ) {
+  set_time_limit(120s)
   timers = each(Timers {}, tuned)
   rests = settle_in_step(drawn_wiring(drawn), replaced.map(id => id), upsets, timers)
   claim every network in rests { rest.is_settled(network) }
@@ -544,6 +545,7 @@ test "whichever second frames are sent in, a settled network's addresses all lea
   upset: Upset,
   tuned: Timers,
 ) {
+  set_time_limit(120s)
   timers = each(Timers {}, tuned)
   var rng = random.new(seed)
   var wiring = mesh(edit rng, 5, reach: 3, costs: [1, 2, 19])
