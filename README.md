@@ -133,7 +133,11 @@ age, a few are enough. That doesn't fail the run.
 A *sound tree* means that the forwarding links have no loop, that they join every two switches that
 uncut cables join, and that each connected part's root is its lowest switch. A network is *at rest*
 if every switch follows the three rules, every port holds just the hello that its far end is sending,
-and the ports have finished waiting.
+and the ports have finished waiting. A *mix* is the same network with some or all of its switches new.
+A *snapshot* is the C simulator's account of a network at one moment.
+
+The proofs take the snapshots on trust. They cover what the command works out from them, and not the
+words that it prints. Only the one about the new election rules out a crash.
 
 **Proved**
 - The new election follows the three rules, whatever a switch has heard, and never crashes.
@@ -141,23 +145,21 @@ and the ports have finished waiting.
 - Two networks at rest, with the same switches, cables and cuts, have the same roots, costs, roles,
   states and forwarding links. So it can't matter which of their switches are old, even in a tie.
 - The check for a sound tree passes all sound trees and nothing else, and a fault that it reports is
-  of a rule that's really broken. The check for being at rest is as exact.
+  of a rule that's really broken. The check for being at rest passes just the networks that are.
 - Once it has written its output, the command exits with 0 if the old network and every mix passed
   the checks below, and no port's role or state differed from the old network's after any step.
   Otherwise it exits with 1. One of the mixes always lists every switch as new.
-- If a port does differ, one is explained. It's in the first mix that differs, at its earliest such
-  step, with the lowest switch and then the lowest port. Both networks are taken from that step.
-- Whatever is watched, the report is made from the scenario that was read and the usual mixes, and is
-  printed whole before any timeline. Once all is written, the exit code is the report's verdict.
+- If ports differ, the one chosen to be explained is the first: in the first mix that differs, at its
+  earliest such step, on the lowest switch and then the lowest port. The explanation is made from both
+  networks as they stood after that step.
+- `--watch` doesn't change which scenario and mixes the report is about, or how the exit code is
+  decided. The whole report is printed before any timeline.
 - Every network, in the report and in the timelines, is turned on with the timers of the scenario that
   was read. What the simulator does with them is only tested.
 - Applied in order to a timeline's first snapshot, its changes give exactly the roots, costs, roles and
   states of its last.
 - A second is in a `split` or `loop` span exactly when the latest snapshot by the end of that second
   was split or had a loop.
-
-These proofs start from the simulator's snapshots of its networks, and stop short of the report's
-words. Apart from the first, they say nothing about a run that crashes.
 
 **Checked on every run,** after each step of each network
 - It stopped changing in time, on a sound tree.
@@ -182,7 +184,8 @@ words. Apart from the first, they say nothing about a run that crashes.
   ends on the network that the report judged. Also which network and steps are watched, which hellos
   are too old, and when a mix first differs from the old. Generated scenarios' timelines are compared
   with those of a model that keeps every second.
-- The mistakes, the report and the explanations, including which link or switch a fault names.
+- The mistakes, and the words of the report, the explanation and the timelines. That includes which link
+  or switch a fault names, that the explanation is printed, and that the report agrees with the exit code.
 
 ## Where things are
 
