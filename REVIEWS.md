@@ -55,3 +55,58 @@ One bug, which misleads a class but never spoils a settled network or the verdic
 - Size. With every mix, a grid of 196 took 3 s and one of 441 took 32 s, as README.md says. A full mesh of
   200, 100,000 steps, 80,000 events on a watched line, and with `--new` a grid of 4,900 or a star of
   10,000, each took under a minute and 250 MB.
+
+## 2027-01-07, a second look at the same program
+
+One more bug, which is only of speed. No wrong answer was found. The bug above is still open.
+
+### Bug: a frame from every computer takes minutes on a large network
+
+This is a grid of 21 by 21 switches, with one step in which each computer sends a frame to computer 1:
+
+    { echo switch $(seq 441)
+      for n in $(seq 441); do ((n % 21)) && echo cable $n:1 $((n + 1)):2; done
+      for n in $(seq 420); do echo cable $n:3 $((n + 21)):4; done
+      seq -s ', ' -f 'send %g 1' 2 441; } | tmp/main
+
+- **The right answer** is a report in about half a minute, which is what README.md gives for "a few
+  steps" on 450 switches. This has two steps, counting power on. With `send 441 1` 440 times as its last
+  line, which is as many frames, it takes 8 s.
+- **What it did:** it printed nothing for 9 minutes (546 s), and then gave its report and exited with 0.
+  On a grid of 196 the two take 12 s and 1 s, so a network that's typed by hand won't meet this. With
+  `--new 1`, the large one takes 4 s.
+
+### For the owner to decide
+
+1. **"Old, mixed and new networks all settle on the same links" is said when a mix that wasn't tried
+   doesn't.** Take a triangle: `cable 1:1 2:1`, `cable 1:2 3:1` and `cable 2:2 3:2`, each with `cost 4`.
+   With `--mistake count-hops` it ends with that sentence and exits with 0. Add `--new 3`, and port 2:2
+   differs and it exits with 1. NOTES.md says that switches are replaced from the lowest up, and the
+   report lists the mixes that it tried, but a class could take the mistake to be harmless here. This was
+   only seen with `count-hops`. Should the sentence speak of just the mixes that were tried?
+2. **A cut that changes the tree can be called "already settled".** In that triangle, `cut 1:1, wait 60`
+   is reported so, above its new tree. After it, `repair 1:1, wait 20, send 2 3` has "settled after 11 s",
+   which is 31 s on a timeline's clock. NOTES.md gives both clocks, but README.md gives only the
+   timeline's, and a class that tunes the timers will compare these numbers. Should the report or
+   README.md say that the time counts from the last event?
+3. **A frame can be lost between two switches that forwarding links join.** Take switches 1 to 7,
+   `forward-delay 4`, `cable 1:1 7:3`, `cable N:1 N+1:2` for N from 2 to 6, and `cable 7:1 2:2 cost 100`.
+   After `cut 1:1`, play `repair 1:1, wait 6, send 7 4, send 4 1, send 7 4`. The first frame from 7 to 4
+   arrives, and in the same second the other "was lost; its copies crossed 0 cables". In between, switch 7
+   learned 4 on a port that's still learning. A real switch could do so too, and the network hasn't
+   settled, but neither the report nor the timeline shows that address. The same shape with 18 switches
+   loses a frame with the usual timers. Should a lost frame say where and why it stopped?
+
+### What was tried
+
+- About 30,000 random scenarios of up to 7 switches, with chosen mixes, any mistake and many events to a
+  line, against a separate model that plays every second. Whole timelines matched byte for byte, including
+  frames sent before settling, `hello too old` and `differs from the old`. In the 7,000 that had a
+  difference, the explained port and the switches said to break the rules were right.
+- The scenario by a link, a named pipe, /dev/stdin and odd file names, cut short at every byte, given
+  twice over, and in UTF-16. Each was played, or refused with exit code 2.
+- The program by a link, on the PATH, moved, without main.foreign, with no environment, with its input
+  or error stream closed, short of file handles, and 40 times at once. Each worked, or said why it couldn't.
+  An interrupted run leaves no simulator running, and a killed simulator gives a panic and no report.
+- Rings and campus layouts of 200 and 450 switches, and grids that lose one root after another. A ring of
+  450, the slowest, took 29 s when it was run alone, as README.md says.
