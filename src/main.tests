@@ -137,6 +137,85 @@ test "counting hops does no harm while all cables cost the same" with scenarios 
   })
 }
 
+const harmless_so_far = """
+  Step 1, power on: settled after 31 s
+    root 1: 1 2 3
+    forwarding: 1:1-2:1 1:2-3:1
+    blocked: 3:2
+
+  With all old: a sound tree after every step
+  With 1 new: the same ports as the old; a sound tree after every step
+  With 1 to 2 new: the same ports as the old; a sound tree after every step
+  With all new: the same ports as the old; a sound tree after every step
+
+  The networks that were tried all settle on the same links.
+  The mistake may still show with other switches new, or on other cables.
+
+  """
+
+test "a mistake that passes may still show in a mix that wasn't tried" with scenarios {
+  with_tool(() => {
+    expect run_command("--mistake count-hops", input: even_triangle)
+      == CommandResult { stdout: harmless_so_far }
+
+    untried = run_command("--mistake count-hops --new 3", input: even_triangle)
+    expect untried.exit_code == 1 and untried.stdout.contains("The first differing port is 2:2,")
+  })
+}
+
+const even_square = """
+  switch 1 2 3 4
+  cable 1:1 2:1 cost 4
+  cable 1:2 3:1 cost 4
+  cable 2:2 4:1 cost 4
+  cable 3:2 4:2 cost 4
+  """
+
+const harmless_watched = """
+  Step 1, power on: settled after 31 s
+    root 1: 1 2 3 4
+    forwarding: 1:1-2:1 1:2-3:1 2:2-4:1
+    blocked: 4:2
+
+  With all old: a sound tree after every step
+  With 4 new: the same ports as the old; a sound tree after every step
+  With all new: the same ports as the old; a sound tree after every step
+
+  The networks that were tried all settle on the same links.
+  The mistake may still show with other switches new, or on other cables.
+
+  Step 1 with 4 new, second by second:
+    0 s, power on
+    1 s
+      listening: 1:1 1:2 2:1 2:2 3:1 3:2 4:1 4:2
+    2 s
+      switch 2 has root 1 at cost 4
+      switch 3 has root 1 at cost 4
+      switch 4 has root 2 at cost 4
+      root port: 2:1 3:1 4:1
+    3 s
+      switch 4 has root 1 at cost 8
+      blocked: 4:2
+      blocking: 4:2
+    16 s
+      learning: 1:1 1:2 2:1 2:2 3:1 3:2 4:1
+    22 s
+      hello too old: 1:1 1:2 2:2 3:2
+    31 s
+      forwarding: 1:1 1:2 2:1 2:2 3:1 3:2 4:1
+    split: 0 s to 31 s
+    loop: never
+    differs from the old: never
+
+  """
+
+test "the report says so for a chosen mix too, before any timeline" with scenarios {
+  with_tool(() => {
+    expect run_command("--new 4 --mistake skip-tie-breaks --watch 1", input: even_square)
+      == CommandResult { stdout: harmless_watched }
+  })
+}
+
 test "a network that's cut in two has two roots, and loses frames between them" with scenarios {
   with_tool(() => {
     input = "switch 1 2 3\ncable 1:1 2:1\ncable 2:2 3:1\ncut 1:1, wait 9999999999, send 3 1"
