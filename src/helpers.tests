@@ -75,6 +75,12 @@ pub fn mesh(edit rng: random.Rng, count: Size, reach: Size, costs: [CableCost]) 
   Wiring { switches, cables }
 }
 
+// Returns the lines of a scenario that has this wiring.
+pub fn scenario_text(wiring: Wiring) -> Text {
+  cables = wiring.cables.map(one => "cable {one.a} {one.b} cost {one.cost}\n")
+  "switch {wiring.switches.map(id => "{id}").join(" ")}\n{cables.join("")}"
+}
+
 // Returns the network as its old switches leave it.
 pub fn settled_network(wiring: Wiring) -> Network {
   var simulator = Simulator.power_on(wiring, Timers {})

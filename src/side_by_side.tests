@@ -1,4 +1,6 @@
-import ./helpers { chain, settled_network }
+import random
+import ./helpers { chain, mesh, scenario_text, settled_network }
+import ./mistakes { Mistake }
 
 const pair = "switch 1 2\ncable 1:1 2:1"
 
@@ -93,4 +95,43 @@ test "the old network has to come to rest, even if the new switches make a mista
   found = run(scenario.parse(pair), [], election.elect, has_mistake: each(false, true))
   expect not found.has_passed
   expect found.text.ends_with("With all old: after step 1, port 1:2 hasn't come to rest\n")
+}
+
+fn subsets(ids: [SwitchId]) -> List<List<SwitchId>> {
+  var all: List<List<SwitchId>> = [[]]
+  for id in ids { all.append(all.map(others => others + [id])) }
+  all
+}
+
+// Four switches have few enough mixes to play them all, whichever ones the report tried.
+test "whatever networks the report says agree, they do" (
+  seed: u32,
+  mistake: Mistake?,
+  is_chosen: Bool,
+) {
+  var rng = random.new(seed)
+  lesson = scenario.parse(scenario_text(mesh(edit rng, 4, reach: 3, costs: [3, 4])))
+  ids = lesson.wiring.switches
+  tried = lineup.mixes(ids, ids.filter(_ => is_chosen and rng.chance(0.5)))
+  text =
+    run(lesson, tried, (id, ports) => mistakes.elect(mistake, id, ports), mistake is not none).text
+
+  olds = trial.play(lesson, [], election.elect)
+  differing = subsets(ids).filter(replaced => {
+    outcomes = trial.play(lesson, replaced, (id, ports) => mistakes.elect(mistake, id, ports))
+    compare.first_difference(olds, outcomes) is not none
+  })
+
+  // A line speaks for every mix, unless it says which ones it means.
+  for line in text.lines().filter(line => line.contains("the same")) {
+    meant = if tried.first_where(mix => line.starts_with("With {mix.name}: ")) is some(mix) {
+      [mix].map(one => one.replaced)
+    } else if line.contains("that were tried") {
+      tried.map(one => one.replaced)
+    } else {
+      subsets(ids)
+    }
+
+    expect (line, meant.filter(replaced => differing.has(replaced))) == (line, [])
+  }
 }
