@@ -16,6 +16,7 @@
 10. A second is in a `split` or `loop` span exactly when the network then was split or had a loop.
 11. Every switch, old or new, has the scenario's timers from power on to the end, through restarts, in the report and in timelines. A timer that isn't given is the usual one: `max-age 20`, `forward-delay 15`.
 12. No port starts forwarding until it has listened for the whole forward delay, and then learned for as long.
+13. A run with `--mistake` never says that networks agree unless it tried them.
 
 ## Other rules
 - A loop or a split before a network has settled doesn't fail the run, and nor does a port that only differs then.

@@ -28,10 +28,16 @@ switches `count-hops` in place of costs, `skip-tie-breaks` or `never-block`. The
       With all new, these break the rules:
         - switch 4 makes port 1 the root port, where by the rules it's blocked
 
-It exits with 0 if all the networks agree, with 1 if one differs, isn't a sound tree or doesn't come
-to rest, and with 2 if it can't read the scenario or an option, or can't write its report. A closed
-pipe, as with `| head`, ends it quietly with 141. With no file, it reads standard input. A few steps
-on 200 switches take about 4 seconds, and on 450 about half a minute. For more, use `--new`.
+A mistake can hide in a mix that wasn't tried, so a run that passes with one ends:
+
+    The networks that were tried all settle on the same links.
+    The mistake may still show with other switches new, or on other cables.
+
+It exits with 0 if all the networks that it tried agree, with 1 if one differs, isn't a sound tree or
+doesn't come to rest, and with 2 if it can't read the scenario or an option, or can't write its report.
+A closed pipe, as with `| head`, ends it quietly with 141. With no file, it reads standard input.
+
+A few steps on 200 switches take about 4 seconds, and on 450 about half a minute. For more, use `--new`.
 
 ## Scenarios
 
@@ -184,6 +190,8 @@ words that it prints. Only the one about the new election rules out a crash.
   ends on the network that the report judged. Also which network and steps are watched, which hellos
   are too old, and when a mix first differs from the old. Generated scenarios' timelines are compared
   with those of a model that keeps every second.
+- That the report only says that networks agree if they do. On generated networks of four switches,
+  with any mistake, each such line is compared with every mix that it speaks for.
 - The mistakes, and the words of the report, the explanation and the timelines. That includes which link
   or switch a fault names, that the explanation is printed, and that the report agrees with the exit code.
 

@@ -127,7 +127,7 @@ test "never blocking makes a loop" with scenarios {
   })
 }
 
-test "counting hops does no harm while all cables cost the same" with scenarios {
+test "counting hops passes on the square, and shows where a direct cable is dear" with scenarios {
   with_tool(() => {
     expect run_command("square.net --mistake count-hops").exit_code == 0
     triangle = "switch 1 2 3\ncable 1:1 2:1\ncable 2:2 3:1\ncable 1:2 3:2 cost 19"

@@ -21,6 +21,17 @@ fn explained(found: Difference, olds: [Outcome], mix: Mix, outcomes: [Outcome]) 
     + explain.difference(old_network, mix.name, outcomes[found.step_at].network, found.place)
 }
 
+// Networks that keep the rules are proved to agree, whichever switches are new. With a mistake,
+// nothing is known of the mixes that weren't played.
+fn conclusion(has_mistake: Bool) -> Text {
+  if not has_mistake {
+    return "Old, mixed and new networks all settle on the same links.\n"
+  }
+
+  "The networks that were tried all settle on the same links.\n"
+    + "The mistake may still show with other switches new, or on other cables.\n"
+}
+
 spec fn is_clean(olds: [Outcome], outcomes: [Outcome], has_mistake: Bool) -> Bool {
   compare.agree_throughout(olds, outcomes)
     and every outcome in outcomes { compare.keeps_the_rules(outcome, has_mistake) }
@@ -108,9 +119,7 @@ pub fn run(
   }
 
   if explanation is some(first) { text.add("\n{first}") }
-  if has_passed {
-    text.add("\nOld, mixed and new networks all settle on the same links.\n")
-  }
+  if has_passed { text.add("\n{conclusion(has_mistake)}") }
 
   Findings { text, has_passed }
 }
