@@ -296,6 +296,37 @@ test "a scenario that can't be read is refused" with scenarios {
   })
 }
 
+const cut_pair_output = """
+  Step 1, power on: settled after 31 s
+    root 1: 1 2
+    forwarding: 1:1-2:1
+  Step 2, cut 1:1: settled after 1 s
+    root 1: 1
+    root 2: 2
+    cut: 1:1-2:1
+
+  With all old: a sound tree after every step
+  With 1 new: the same ports as the old; a sound tree after every step
+  With all new: the same ports as the old; a sound tree after every step
+
+  Old, mixed and new networks all settle on the same links.
+
+  """
+
+test "a CR alone ends a line and its comment" with scenarios {
+  with_tool(() => {
+    expect run_command("", input: "switch 1 2 # two\rcable 1:1 2:1\rcut 1:1\r")
+      == CommandResult { stdout: cut_pair_output }
+  })
+}
+
+test "a message's line number counts each LF, CR LF and CR" with scenarios {
+  with_tool(() => {
+    expect run_command("", input: "switch 1 2\r\n# a pair\rcable 1:1 2:1\n\rcut 1:9\r")
+      == refused("line 5: port 1:9 has no cable")
+  })
+}
+
 // Returns what --watch adds to the output. All else has to be as it is without it.
 fn watched(input: Str, steps: [Int], options: Str = "", exit_code: u8 = 0) -> Text {
   plain = run_command(options, input: input)
