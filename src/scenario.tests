@@ -25,6 +25,47 @@ test "any wiring reads back as it was written" (drawn: List<DrawnCable>) {
   expect parse("switch 1 2 3 4 5 6 7\n" + lines.join("")).wiring.cables == cables
 }
 
+table Ending | characters: Str {
+  lf         | "\n"
+  cr_lf      | "\r\n"
+  cr         | "\r"
+}
+
+type DrawnLine = blank | wait(seconds: u8) | nonsense
+
+// Any line may have a comment, of any text but a line ending.
+test "every line is read and counted, however each one ends" (
+  first_ending: Ending,
+  lines: List<(DrawnLine, Text?, Ending)>,
+  is_last_ended: Bool,
+) {
+  var text = "switch 1", ending = first_ending
+  var titles: List<Text> = ["power on"], first_bad: Int? = none
+  for at, (line, comment, next_ending) in lines {
+    var written: Text = match line {
+      :blank => ""
+      :wait(seconds) => "wait {seconds}"
+      :nonsense => "restart 2"
+    }
+
+    if line is :wait(_) { titles.push(written) }
+    if line == :nonsense and first_bad is none { first_bad = at + 2 }
+    if comment is some(words) { written.add("#" + words.replace("\r", "").replace("\n", "")) }
+
+    // With nothing between them, a CR and an LF would be one ending.
+    if ending == :cr and written == "" and next_ending == :lf { written = " " }
+    text.add("{ending.characters}{written}")
+    ending = next_ending
+  }
+
+  if is_last_ended { text.add(ending.characters) }
+  if first_bad is some(number) {
+    expect refusal(text) == "line {number}: there's no switch 2"
+  } else {
+    expect parse(text).steps.map(step => step.title()) == titles
+  }
+}
+
 test "impossible wiring is refused" {
   expect refusal("# nothing") == "there are no switches"
   expect refusal("{pair}switch 3 02") == "line 3: there's already a switch 2"
