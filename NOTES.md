@@ -17,6 +17,7 @@
 11. Every switch, old or new, has the scenario's timers from power on to the end, through restarts, in the report and in timelines. A timer that isn't given is the usual one: `max-age 20`, `forward-delay 15`.
 12. No port starts forwarding until it has listened for the whole forward delay, and then learned for as long.
 13. A run with `--mistake` never says that networks agree unless it tried them.
+14. A scenario gives the same output and exit code whether its lines end with LF, CR LF or CR.
 
 ## Other rules
 - A loop or a split before a network has settled doesn't fail the run, and nor does a port that only differs then.
@@ -35,5 +36,5 @@
 - Frames take no time. A switch floods a frame for an address that it hasn't learned, and passes each frame on only once, even in a loop.
 - Learned addresses don't age. Every switch forgets them all when any port starts or stops forwarding, or any switch restarts. If a port is blocked or cut while it's learning, its switch forgets just the addresses on that port.
 - Identifiers and port numbers run from 0 to 2^63 - 1, and a cable's cost from 1 to 2^32 - 1.
-- A scenario is UTF-8, and its lines end with LF or CR LF. A CR alone ends neither a line nor a comment.
+- A scenario is UTF-8.
 - Switches come before the cables that name them, and both before the first event.

@@ -53,6 +53,9 @@ A few steps on 200 switches take about 4 seconds, and on 450 about half a minute
 Step 1 turns the network on. Each line of events is another step, after which the network is left to
 settle. Events on one line happen together, unless `wait` puts some seconds between them.
 
+A line and its comment end at LF, CR LF or a CR alone. A file may mix all three, and a message's line
+number counts each.
+
 ## Setting the timers
 
     max-age 10               # A hello lasts 10 seconds.
@@ -183,7 +186,7 @@ words that it prints. Only the one about the new election rules out a crash.
 - That old and new switches keep to the timers, even after a restart. Generated networks with any
   timers have to come to rest as the model does, and no port may start forwarding until it has listened
   for the whole delay and then learned for as long.
-- Reading a scenario and its timers, playing its events and choosing the other mixes.
+- Reading a scenario, with its timers and any line endings, playing its events and choosing the other mixes.
 - That the switches which a mix lists are really given the new election.
 - That the report is the same, byte for byte, with and without `--watch`.
 - That a timeline has a snapshot of every moment in which something changes, at the right second, and

@@ -146,8 +146,10 @@ fn Parser.add_line(edit self, line: Str) {
 }
 
 pub fn parse(text: Str) -> Scenario {
+  // `lines` doesn't take a CR alone for an ending.
+  with_lf = text.trim_prefix("\u{feff}").replace("\r\n", "\n").replace("\r", "\n")
   var parser = Parser {}
-  for at, line in text.trim_prefix("\u{feff}").lines() {
+  for at, line in with_lf.lines() {
     parser.add_line(line.cut('#').0) catch e { fail invalid("line {at + 1}: {e.message}") }
   }
 
