@@ -137,6 +137,72 @@ test "counting hops passes on the square, and shows where a direct cable is dear
   })
 }
 
+const two_ways_output = """
+  Step 1, power on: settled after 31 s
+    root 1: 1 2 3
+    forwarding: 1:2-3:2 2:2-3:1
+    blocked: 2:1
+
+  With all old: a sound tree after every step
+  With 1 new: the same ports as the old; a sound tree after every step
+  With 1 to 2 new: port 2:1 differs at step 1; a sound tree after every step
+  With all new: port 2:1 differs at step 1; a sound tree after every step
+
+  The first differing port is 2:1, after step 1.
+    With all old: it's blocked and blocking, because
+      - port 2 beats port 1 as the way to the root: cost 6 is lower than cost 10
+      - the hello from 1:1 beats its own: cost 0 is lower than cost 6
+    With 1 to 2 new: it's the root port and forwarding, because
+      - it's the only port that hears of root 1
+    With 1 to 2 new, these break the rules:
+      - switch 2 claims root 1 at cost 1, where the rules give root 1 at cost 10
+
+  """
+
+test "a switch with two ways to the root may only hear of one" with scenarios {
+  with_tool(() => {
+    input = "switch 1 2 3\ncable 1:1 2:1 cost 10\ncable 2:2 3:1 cost 1\ncable 3:2 1:2 cost 5\n"
+    expect run_command("--mistake count-hops", input: input)
+      == CommandResult { exit_code: 1, stdout: two_ways_output }
+  })
+}
+
+const uneven_square = """
+  switch 11 12 13 15
+  cable 11:1 12:1 cost 19
+  cable 11:2 13:1 cost 19
+  cable 13:2 15:1 cost 4
+  cable 15:2 12:2 cost 4
+  """
+
+const uneven_square_output = """
+  Step 1, power on: settled after 31 s
+    root 11: 11 12 13 15
+    forwarding: 11:1-12:1 11:2-13:1 12:2-15:2
+    blocked: 15:1
+
+  With all old: a sound tree after every step
+  With 12 new: port 13:1 differs at step 1; a sound tree after every step
+  With all new: the same ports as the old; a sound tree after every step
+
+  The first differing port is 13:1, after step 1.
+    With all old: it's the root port and forwarding, because
+      - it's the only port that hears of root 11
+    With 12 new: it's blocked and blocking, because
+      - port 2 beats port 1 as the way to the root: cost 9 is lower than cost 19
+      - the hello from 11:2 beats its own: cost 0 is lower than cost 9
+    With 12 new, these break the rules:
+      - switch 12 claims root 11 at cost 1, where the rules give root 11 at cost 19
+
+  """
+
+test "so may one in the old network, whatever its root's identifier" with scenarios {
+  with_tool(() => {
+    expect run_command("--new 12 --mistake count-hops", input: uneven_square)
+      == CommandResult { exit_code: 1, stdout: uneven_square_output }
+  })
+}
+
 const harmless_so_far = """
   Step 1, power on: settled after 31 s
     root 1: 1 2 3
