@@ -1,5 +1,7 @@
 import ./compare
-import ./helpers { DrawnCable, SmallId, cable, chain, drawn_wiring, end, settled_network }
+import ./helpers {
+  DrawnCable, SmallId, cable, chain, drawn_wiring, end, scenario_text, settled_network,
+}
 import ./mistakes { Mistake }
 import ./scenario
 import ./trial
@@ -70,4 +72,60 @@ test "each role has its reasons" {
   outbidding.ports[1].view.heard = election.Hello { root: 3, cost: 0, sender: 3, sender_port: 1 }
   expect reasons(outbidding, 1, :designated)
     == ["its own hello beats the one from 3:1: root 1 is lower than root 3"]
+}
+
+// Returns all that an explanation could truly say of a port, up to any ": ". A new kind of reason
+// has to be added here, with what makes it true.
+fn facts(switch: Switch, port_at: Size) -> List<Text> {
+  view = switch.ports[port_at].view
+  if not view.is_up { return ["its cable is cut"] }
+  hello = view.heard else return ["it hears no hello, so no other port claims its cable"]
+
+  var found = List<Text>()
+  if switch.ports.count(port => port.view.heard?.root == hello.root) == 1 {
+    found.push("it's the only port that hears of root {hello.root}")
+  }
+
+  ways = switch.ports.filter_map(port => {
+    heard = try port.view.heard
+    cost = heard.cost + port.view.cable_cost
+    (heard.root, cost, heard.sender, heard.sender_port, port.view.number)
+  })
+
+  for way in ways {
+    for worse in ways.filter(other => way < other) {
+      found.push("port {way.4} beats port {worse.4} as the way to the root")
+    }
+  }
+
+  ruling = switch.by_the_rules()
+  far = "{hello.sender}:{hello.sender_port}"
+  own = (ruling.root, ruling.cost, switch.id, view.number)
+  if (hello.root, hello.cost, hello.sender, hello.sender_port) < own {
+    found.push("the hello from {far} beats its own")
+  } else {
+    found.push("its own hello beats the one from {far}")
+  }
+
+  found
+}
+
+test "every port has a reason for its role, and every reason is true" (
+  first: DrawnCable,
+  others: List<DrawnCable>,
+  replaced: List<SmallId>,
+  mistake: Mistake?,
+) {
+  wiring = drawn_wiring([first] + others)
+  lesson = scenario.parse("{scenario_text(wiring)}cut {wiring.cables[0].a}")
+  outcomes =
+    trial.play(lesson, replaced.map(id => id), (id, ports) => mistakes.elect(mistake, id, ports))
+
+  for switch in outcomes.flat_map(outcome => outcome.network.switches) {
+    for port_at, role in switch.by_the_rules().roles {
+      given = reasons(switch, port_at, role)
+      expect not given.is_empty()
+      for reason in given { expect facts(switch, port_at).has(reason.cut_text(": ").0) }
+    }
+  }
 }
