@@ -195,6 +195,7 @@ words that it prints. Only the one about the new election rules out a crash.
   with those of a model that keeps every second.
 - That the report only says that networks agree if they do. On generated networks of four switches,
   with any mistake, each such line is compared with every mix that it speaks for.
+- That the reasons given for a port's role are true. They're tried on every port of generated mixes.
 - The mistakes, and the words of the report, the explanation and the timelines. That includes which link
   or switch a fault names, that the explanation is printed, and that the report agrees with the exit code.
 

@@ -35,7 +35,7 @@ fn path_reason(switch: Switch, port_at: Size) -> Text? {
   ranked.sort_with((a, b) => a.beats(b))
   if ranked[0] != offer { return path_contest(ranked[0], offer) }
   if ranked.get(1) is some(runner_up) { return path_contest(offer, runner_up) }
-  "it's the only way to root {offer.root}"
+  "it's the only port that hears of root {offer.root}"
 }
 
 // Says which end of its cable is designated, for a port that isn't the root port.

@@ -62,7 +62,7 @@ test "each role has its reasons" {
   var wiring = chain(3)
   wiring.cables.push(cable(end(2, 3), end(3, 3)))
   [_, middle, last] = settled_network(wiring).switches else panic("there are three")
-  expect reasons(middle, 0, :root) == ["it's the only way to root 1"]
+  expect reasons(middle, 0, :root) == ["it's the only port that hears of root 1"]
   expect reasons(last, 0, :root) == [
     "port 1 beats port 3 as the way to the root: both cost 2, and sending port 2 is lower than 3",
   ]
