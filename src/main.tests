@@ -695,6 +695,58 @@ test "with a mistake and no mix, the all-new network is watched" with scenarios 
   })
 }
 
+const flapping = """
+  switch 1 2 3 4 5
+  cable 1:1 5:1 cost 15
+  cable 3:1 2:1 cost 9
+  cable 4:1 2:2 cost 17
+  cable 5:2 4:2 cost 19
+  cable 3:2 5:3 cost 9
+  cut 1:1, wait 16, repair 1:1, wait 2, cut 1:1, wait 15, send 5 3
+  """
+
+const flapping_output = """
+  Step 1, power on: settled after 31 s
+    root 1: 1 2 3 4 5
+    forwarding: 1:1-5:1 2:1-3:1 3:2-5:3 4:2-5:2
+    blocked: 4:1
+  Step 2, cut 1:1, wait 16, repair 1:1, wait 2, cut 1:1, wait 15, send 5 3: settled after 26 s
+    root 1: 1
+    root 2: 2 3 4 5
+    forwarding: 2:1-3:1 2:2-4:1 3:2-5:3
+    blocked: 5:2
+    cut: 1:1-5:1
+    the frame from 5 to 3 arrived; its copies crossed 4 cables, and went round a loop
+
+  With all old: a sound tree after every step
+  With 1 new: the same ports as the old; a sound tree after every step
+  With 1 to 2 new: the same ports as the old; a sound tree after every step
+  With 1 to 3 new: the same ports as the old; a sound tree after every step
+  With 1 to 4 new: the same ports as the old; a sound tree after every step
+  With all new: the same ports as the old; a sound tree after every step
+
+  Old, mixed and new networks all settle on the same links.
+
+  """
+
+test "with the usual timers, five switches loop if their root comes back for a moment"
+    with scenarios {
+  with_tool(() => {
+    expect run_command("", input: flapping) == CommandResult { stdout: flapping_output }
+    expect watched(flapping, [2]).ends_with("  loop: 32 s to 40 s\n")
+  })
+}
+
+// The spare cable is at the far end of a chain from switch 2, which is the next root.
+test "and 13 loop after a single cut" with scenarios {
+  with_tool(() => {
+    ids = List.filled_by(13, at => "{at + 1}").join(" ")
+    chain = List.filled_by(11, at => "cable {at + 2}:2 {at + 3}:3\n").join("")
+    input = "switch {ids}\ncable 1:1 13:1\n{chain}cable 13:4 13:5\ncut 1:1"
+    expect watched(input, [2]).ends_with("  loop: 31 s to 32 s\n")
+  })
+}
+
 const short_delay = """
   switch 1 2 3
   cable 1:1 2:1 cost 4
