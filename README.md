@@ -73,7 +73,8 @@ timer line that can't be accepted gives exit code 2, no report, and a message wi
 
 With `forward-delay 4`, the repair in the timeline below splits the triangle only from 3 s to 9 s.
 Real switches refuse a delay that's so short for the age. It's allowed here, so that a class can see
-why ports wait: even four switches can then loop while they settle.
+why ports wait: a single cut can then make four switches loop while they settle. The usual delay makes
+such loops rarer, but doesn't rule them out, even in a small network (see "The protocol").
 
 ## Watching a step
 
@@ -133,9 +134,19 @@ cost to get there. A port keeps the last hello that it heard, until that's too o
 A root or designated port listens for the forward delay, which is usually 15 seconds, learns for as
 long, and then forwards. A network has settled when a second passes in which nothing changes.
 
-A network may loop while it settles, if a lost root's hellos last longer than a port waits. With the
-usual timers that takes more than about 30 switches, connected or not. With a short delay or a long
-age, a few are enough. That doesn't fail the run.
+A network may loop while it settles, even a small one with the usual timers, and no size is safe. When
+a root is lost, its old hellos can go on round a ring, so the ring's blocked port takes itself to be
+needed and starts to listen. If nothing blocks it again before it has listened and learned, it forwards
+and closes the loop. Usually those hellos last 20 seconds and the port waits 30, but that isn't always
+enough:
+
+- Once the old hellos are gone, the next root's still have to reach the ring, at one cable a second.
+  That's how 13 switches can loop after a single cut.
+- A root that comes back for a moment sends fresh hellos, while the port goes on waiting. That's how
+  five switches can loop when a cable is cut, repaired and cut again.
+
+A shorter delay or a longer age makes a loop likelier, and so does having more switches than `max-age`,
+connected or not, since hellos then last longer. A loop while settling doesn't fail the run.
 
 ## What's proved, and what isn't
 
