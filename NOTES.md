@@ -1,8 +1,5 @@
 # Notes
 
-## Open questions about the spec
-- Should `max-age N` hold even if there are more than N switches? It takes the place of the 20 seconds only, so 10 switches with `max-age 6` keep hellos for 10 seconds. With exactly 6, the far end of a chain of 10 would never hear its root, which breaks rule 3.
-
 ## Rules that always hold
 1. Once a network settles, its forwarding links have no loop.
 2. Once a network settles, its forwarding links join every two switches that uncut cables join.
