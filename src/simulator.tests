@@ -566,6 +566,41 @@ test "whichever second frames are sent in, a settled network's addresses all lea
   }
 }
 
+type BusyMeshSize = Int where 2 <= it <= 24
+
+// Cables come and go, so that ports are also blocked or cut while they're learning.
+test "switches learn, find and forget addresses as plain lists do, in the same order" (
+  seed: u32,
+  count: BusyMeshSize,
+) {
+  set_time_limit(120s)
+  var rng = random.new(seed)
+  wiring = mesh(edit rng, count, reach: 4, costs: [1, 2, 19])
+  var simulator = settled(wiring, Timers { forward_delay: 4 }), network = simulator.snapshot()
+  for _ in 0..40 {
+    for _ in 0..rng.below(count) {
+      (from, to) = (rng.below(count), rng.below(count))
+      expect simulator.send(network.switches[from].id, network.switches[to].id)
+        == model.send(edit network, from, to)
+    }
+
+    expect simulator.snapshot() == network
+    if rng.chance(0.7) {
+      _ = simulator.wait(1)
+    } else {
+      // It's usually a cable that isn't in the tree, since those change without clearing
+      // everything.
+      spare = network.cables().filter(place => not network.forwards(place) or rng.chance(0.2))
+      place = rng.choice(spare) else continue
+      simulator.set_cable(network.end(place), not network.port(place).view.is_up)
+    }
+
+    after = simulator.snapshot()
+    expect after.switches.map(switch => switch.addresses) == model.remembered(network, after)
+    network = after
+  }
+}
+
 test "a frame is flooded only as far as a switch that has learned its address" {
   var wiring = chain(4)
   wiring.switches.push(5)
