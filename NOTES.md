@@ -31,6 +31,7 @@
 - A restart takes no time. The switch forgets everything, and both ends of its cables listen and learn again. Cut cables stay cut.
 - A cable may join two ports of one switch, and two switches may have several cables between them.
 - Frames take no time. A switch floods a frame for an address that it hasn't learned, and passes each frame on only once, even in a loop.
+- A switch's addresses are listed in the order in which it learned them. One that moves to another port keeps its place.
 - Learned addresses don't age. Every switch forgets them all when any port starts or stops forwarding, or any switch restarts. If a port is blocked or cut while it's learning, its switch forgets just the addresses on that port.
 - Identifiers and port numbers run from 0 to 2^63 - 1, and a cable's cost from 1 to 2^32 - 1.
 - A scenario is UTF-8.

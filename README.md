@@ -37,7 +37,8 @@ It exits with 0 if all the networks that it tried agree, with 1 if one differs, 
 doesn't come to rest, and with 2 if it can't read the scenario or an option, or can't write its report.
 A closed pipe, as with `| head`, ends it quietly with 141. With no file, it reads standard input.
 
-A few steps on 200 switches take about 4 seconds, and on 450 about half a minute. For more, use `--new`.
+A few steps on 200 switches take about 4 seconds, and on 450 about half a minute, even if every computer
+sends a frame. For more, use `--new`.
 
 ## Scenarios
 
@@ -190,7 +191,10 @@ words that it prints. Only the one about the new election rules out a crash.
 **Only tested**
 - All of the C, including its election, the aging of hellos, frames and learned addresses, and that
   its snapshots are true. Generated networks are sent frames in each second after losing a root, and
-  once they settle, every learned address has to lead to its computer.
+  once they settle, every learned address has to lead to its computer. What switches learn and forget,
+  and in what order, is compared with a model.
+- That frames stay quick as switches learn addresses. Scripts time them on several shapes of network,
+  including one from every computer on a grid of 441.
 - That networks always do come to rest. Generated ones are cut, repaired and restarted, and compared
   with a model. They include the dearest cables, the highest identifiers, and meshes of up to 200
   switches that lose one root after another. A script has a grid of 900 lose its root.

@@ -16,47 +16,73 @@ void frames_forget_addresses(struct sim *sim)
         return;
     sim->has_addresses = 0;
     for (b = sim->bridges; b < sim->bridges + sim->bridge_count; b++) {
-        while (b->addresses != NULL) {
-            struct address *next = b->addresses->next;
-
-            free(b->addresses);
-            b->addresses = next;
-        }
+        free(b->addresses.entries);
+        free(b->addresses.buckets);
+        b->addresses = (struct address_table){ 0 };
     }
+}
+
+/* Returns the computer's bucket, or else the empty one where it belongs. The capacity isn't 0. */
+static struct address **find_bucket(const struct address_table *table, int64_t computer)
+{
+    const uint64_t scatter = UINT64_C(0x9e3779b97f4a7c15); /* 2^64 over the golden ratio */
+    size_t size = 2 * table->capacity, at = (((uint64_t)computer * scatter >> 32) * size) >> 32;
+
+    while (table->buckets[at] != NULL && table->buckets[at]->computer != computer)
+        at = (at + 1) % size;
+    return &table->buckets[at];
+}
+
+/* Returns NULL if the computer's address hasn't been learned. */
+static struct address *find_address(const struct address_table *table, int64_t computer)
+{
+    return table->count ? *find_bucket(table, computer) : NULL;
+}
+
+/* The address has to be new, and the table has to have room for it. */
+static void add_address(struct address_table *table, struct address address)
+{
+    table->entries[table->count] = address;
+    *find_bucket(table, address.computer) = &table->entries[table->count++];
+}
+
+/* Moves the addresses to a new table, in order, but for any that were learned on the dropped port. */
+static void rebuild(struct address_table *table, size_t capacity, const struct port *dropped)
+{
+    struct address_table old = *table;
+    size_t i;
+
+    table->entries = sim_calloc(capacity, sizeof(struct address));
+    table->buckets = sim_calloc(2 * capacity, sizeof(struct address *));
+    table->capacity = capacity;
+    table->count = 0;
+    for (i = 0; i < old.count; i++)
+        if (old.entries[i].port != dropped)
+            add_address(table, old.entries[i]);
+    free(old.entries);
+    free(old.buckets);
 }
 
 void frames_forget_port(struct port *port)
 {
-    struct address *address, **link = &port->owner->addresses;
+    struct address_table *table = &port->owner->addresses;
 
-    while ((address = *link) != NULL) {
-        if (address->port == port) {
-            *link = address->next;
-            free(address);
-        } else {
-            link = &address->next;
-        }
-    }
-}
-
-/* Returns the link that points to the computer's entry, or else the list's last link. */
-static struct address **find_address(struct bridge *b, int64_t computer)
-{
-    struct address **link = &b->addresses;
-
-    while (*link != NULL && (*link)->computer != computer)
-        link = &(*link)->next;
-    return link;
+    if (table->count > 0)
+        rebuild(table, table->capacity, port);
 }
 
 static void learn(struct sim *sim, struct port *p, int64_t computer)
 {
-    struct address **link = find_address(p->owner, computer);
+    struct address_table *table = &p->owner->addresses;
+    struct address *known = find_address(table, computer);
 
-    if (*link == NULL)
-        *link = sim_calloc(1, sizeof(struct address));
-    (*link)->computer = computer;
-    (*link)->port = p;
+    if (known != NULL) {
+        known->port = p;
+        return;
+    }
+    if (table->count == table->capacity)
+        rebuild(table, table->capacity ? 2 * table->capacity : 1, NULL);
+    add_address(table, (struct address){ computer, p });
     sim->has_addresses = 1;
 }
 
@@ -73,7 +99,7 @@ struct delivery frames_send(struct sim *sim, struct bridge *from, struct bridge 
 
     for (head = 0; head < tail; head++) {
         struct bridge *b = queue[head].bridge;
-        struct address *known = *find_address(b, to->id);
+        struct address *known = find_address(&b->addresses, to->id);
         struct port *p;
 
         if (b == to) {

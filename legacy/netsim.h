@@ -34,7 +34,13 @@ struct port {
 struct address {
     int64_t computer;
     struct port *port; /* where its last frame came in */
-    struct address *next;
+};
+
+/* The addresses that a switch has learned. Each frame looks some up, so they're also hashed. */
+struct address_table {
+    struct address *entries; /* in the order in which they were first learned */
+    size_t count, capacity;
+    struct address **buckets; /* twice the capacity, each NULL or one of the entries */
 };
 
 /* A switch, by its older name, since C has taken the word. */
@@ -44,7 +50,7 @@ struct bridge {
     size_t port_count;
     int has_news; /* whether its ports have changed since it last decided */
     int is_replaced; /* whether the caller decides for it, in place of stp_decide */
-    struct address *addresses;
+    struct address_table addresses;
 };
 
 /* Every switch has the same timers. Both have to be positive. */

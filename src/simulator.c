@@ -123,7 +123,8 @@ static Switch switch_of(const struct sim *sim, const struct bridge *bridge) {
     });
   }
 
-  for (const struct address *address = bridge->addresses; address; address = address->next) {
+  for (size_t i = 0; i < bridge->addresses.count; i++) {
+    const struct address *address = &bridge->addresses.entries[i];
     stet_push(&result.addresses, (Address){.computer = address->computer, .port = address->port->number});
   }
 
