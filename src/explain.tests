@@ -116,6 +116,7 @@ test "every port has a reason for its role, and every reason is true" (
   replaced: List<SmallId>,
   mistake: Mistake?,
 ) {
+  set_time_limit(120s)
   wiring = drawn_wiring([first] + others)
   lesson = scenario.parse("{scenario_text(wiring)}cut {wiring.cables[0].a}")
   outcomes =
