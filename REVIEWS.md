@@ -110,3 +110,9 @@ This is a grid of 21 by 21 switches, with one step in which each computer sends 
   An interrupted run leaves no simulator running, and a killed simulator gives a panic and no report.
 - Rings and campus layouts of 200 and 450 switches, and grids that lose one root after another. A ring of
   450, the slowest, took 29 s when it was run alone, as README.md says.
+
+## Since those two reviews
+
+Both bugs are fixed. So are the unread lines after a CR, the "only way" reason and the sentence about
+untried mixes, and the owner has kept `max-age` as it is. Still for the owner to decide are the second
+review's points 2 and 3: the time that's "already settled", and the lost frame that nothing explains.
