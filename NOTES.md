@@ -23,7 +23,6 @@
 - Switches are replaced from the lowest identifier up. The step-by-step story is always the old network's.
 - A hello's age counts from when its root sent it. It's dropped after `max-age` seconds, or after as many seconds as there are switches if that's more, so that a long chain still hears its root.
 - A step that's still changing after 6 times that age plus 4 times the forward delay is reported as never settling.
-- A step's time counts from the end of its last event, and includes waiting for stale hellos to age out.
 - A timeline's clock counts from the start of its step, so it includes the waits. They may add up to more than 2^63 seconds.
 - A hello that a cut or a restart clears isn't listed as too old. One that's replaced by a hello that arrives too old is.
 - A timeline that can't be written is like a report that can't be: the exit code is 2, or 141 for a closed pipe.

@@ -54,6 +54,10 @@ sends a frame. For more, use `--new`.
 Step 1 turns the network on. Each line of events is another step, after which the network is left to
 settle. Events on one line happen together, unless `wait` puts some seconds between them.
 
+The time that the report gives for a step counts from the end of its last event, unlike a timeline's
+clock, and includes waiting for stale hellos to age out. So `cut 1:1, wait 60` can change the tree and
+still be "already settled".
+
 A line and its comment end at LF, CR LF or a CR alone. A file may mix all three, and a message's line
 number counts each.
 
