@@ -6,24 +6,20 @@
 3. The lowest identifier in each connected part is that part's root.
 4. Old and new switches settle equal-cost paths by the same tie-breakers, so every mix of them settles on the same links.
 5. A network always settles, whatever its size, and whatever was cut or restarted.
-6. The command never calls two networks the same if a port differs, and the port that it explains is the first one.
+6. The command never calls two networks the same if a port differs, and with `--mistake` it only speaks for those that it tried. The port that it explains is the first that differs.
 7. Once a network settles, every learned address leads to its computer, so a frame arrives if uncut cables join its two switches.
 8. Watching changes nothing: the report before the timelines, and the exit code, are exactly as without it.
 9. Applied in order to the network as its step began, a timeline's changes give exactly the roots, costs, roles and states with which the step ended.
 10. A second is in a `split` or `loop` span exactly when the network then was split or had a loop.
-11. Every switch, old or new, has the scenario's timers from power on to the end, through restarts, in the report and in timelines. A timer that isn't given is the usual one: `max-age 20`, `forward-delay 15`.
-12. No port starts forwarding until it has listened for the whole forward delay, and then learned for as long.
-13. A run with `--mistake` never says that networks agree unless it tried them.
-14. A scenario gives the same output and exit code whether its lines end with LF, CR LF or CR.
+11. Every switch, old or new, has the scenario's timers from power on to the end, through restarts, in the report and in timelines. No port starts forwarding until it has listened for the whole forward delay, and then learned for as long.
+12. A scenario gives the same output and exit code whether its lines end with LF, CR LF or CR.
 
 ## Other rules
 - A loop or a split before a network has settled doesn't fail the run, and nor does a port that only differs then.
 - Two ports differ if their roles or their states do. A different cost alone, or a different time to settle, isn't a difference.
-- A settled network also fails the run if a switch's decision isn't the one that the rules give, or a port holds a stale hello or is still waiting. With `--mistake` that's only asked of the old network, and the mixes just need a sound tree and the same ports.
 - Switches are replaced from the lowest identifier up. The step-by-step story is always the old network's.
-- A hello's age counts from when its root sent it. It's dropped after `max-age` seconds, or after as many seconds as there are switches if that's more, so that a long chain still hears its root.
+- A hello's age counts from when its root sent it.
 - A step that's still changing after 6 times that age plus 4 times the forward delay is reported as never settling.
-- A timeline's clock counts from the start of its step, so it includes the waits. They may add up to more than 2^63 seconds.
 - A hello that a cut or a restart clears isn't listed as too old. One that's replaced by a hello that arrives too old is.
 - A timeline that can't be written is like a report that can't be: the exit code is 2, or 141 for a closed pipe.
 - Both ends notice a cut at once. Cutting a cut cable, or repairing a whole one, does nothing.
@@ -32,6 +28,5 @@
 - Frames take no time. A switch floods a frame for an address that it hasn't learned, and passes each frame on only once, even in a loop.
 - A switch's addresses are listed in the order in which it learned them. One that moves to another port keeps its place.
 - Learned addresses don't age. Every switch forgets them all when any port starts or stops forwarding, or any switch restarts. If a port is blocked or cut while it's learning, its switch forgets just the addresses on that port.
-- Identifiers and port numbers run from 0 to 2^63 - 1, and a cable's cost from 1 to 2^32 - 1.
-- A scenario is UTF-8.
-- Switches come before the cables that name them, and both before the first event.
+- Identifiers and port numbers run from 0 to 2^63 - 1, and a cable's cost from 1 to 2^32 - 1. A step's waits may add up to more than 2^63 seconds.
+- A scenario is UTF-8. Its switches come before the cables that name them, and both before the first event.
