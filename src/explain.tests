@@ -3,6 +3,7 @@ import ./helpers {
   DrawnCable, SmallId, cable, chain, drawn_wiring, end, scenario_text, settled_network,
 }
 import ./mistakes { Mistake }
+import ./samples { uneven_triangle }
 import ./scenario
 import ./trial
 
@@ -17,18 +18,17 @@ fn explanation(text: Str, replaced: [election.SwitchId], mistake: Mistake) -> Te
 }
 
 test "an old switch that's misled isn't blamed, and nor is a switch in another part" {
-  triangle = "cable 1:1 2:1 cost 4\ncable 2:2 3:1 cost 4\ncable 1:2 3:2 cost 19"
-  expect explanation("switch 1 2 3 8 9\n{triangle}\ncable 8:1 9:1 cost 4", [3, 9], :count_hops)
-    == """
-        With all old: it's designated and forwarding, because
-          - it hears no hello, so no other port claims its cable
-        With some new: it's blocked and blocking, because
-          - port 1 beats port 2 as the way to the root: cost 4 is lower than cost 5
-          - the hello from 3:1 beats its own: cost 1 is lower than cost 4
-        With some new, these break the rules:
-          - switch 3 claims root 1 at cost 1, where the rules give root 1 at cost 19
+  input = "{uneven_triangle(4, 4, 19)}\nswitch 8 9\ncable 8:1 9:1 cost 4"
+  expect explanation(input, [3, 9], :count_hops) == """
+      With all old: it's designated and forwarding, because
+        - it hears no hello, so no other port claims its cable
+      With some new: it's blocked and blocking, because
+        - port 1 beats port 2 as the way to the root: cost 4 is lower than cost 5
+        - the hello from 3:1 beats its own: cost 1 is lower than cost 4
+      With some new, these break the rules:
+        - switch 3 claims root 1 at cost 1, where the rules give root 1 at cost 19
 
-      """
+    """
 }
 
 test "every difference is traced to mistaken switches alone" (

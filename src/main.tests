@@ -1,10 +1,15 @@
 // These tests run the real main, and the real C code, on a simulated machine.
 import server/scenarios { CommandResult, run_command }
+import ./samples { even_triangle, hanging_triangle, square, uneven_triangle }
 
-const square: [u8] = embed "../examples/square.net"
+const square_file: [u8] = embed "../examples/square.net"
 
 fn with_tool(scene: fn()) {
-  scenarios.run(main, autostart: false, files: [("square.net", square.utf8_lossy())], scene)
+  scenarios.run(main, autostart: false, files: [("square.net", square_file.utf8_lossy())], scene)
+}
+
+fn refused(message: Str) -> CommandResult {
+  CommandResult { exit_code: 2, stderr: "switches: {message}\n" }
 }
 
 const square_story = """
@@ -130,8 +135,7 @@ test "never blocking makes a loop" with scenarios {
 test "counting hops passes on the square, and shows where a direct cable is dear" with scenarios {
   with_tool(() => {
     expect run_command("square.net --mistake count-hops").exit_code == 0
-    triangle = "switch 1 2 3\ncable 1:1 2:1\ncable 2:2 3:1\ncable 1:2 3:2 cost 19"
-    result = run_command("--mistake count-hops", input: triangle)
+    result = run_command("--mistake count-hops", input: uneven_triangle(1, 1, 19))
     expect result.exit_code == 1
       and result.stdout.contains("With all new: port 3:1 differs at step 1")
   })
@@ -161,8 +165,7 @@ const two_ways_output = """
 
 test "a switch with two ways to the root may only hear of one" with scenarios {
   with_tool(() => {
-    input = "switch 1 2 3\ncable 1:1 2:1 cost 10\ncable 2:2 3:1 cost 1\ncable 3:2 1:2 cost 5\n"
-    expect run_command("--mistake count-hops", input: input)
+    expect run_command("--mistake count-hops", input: uneven_triangle(10, 1, 5))
       == CommandResult { exit_code: 1, stdout: two_ways_output }
   })
 }
@@ -229,7 +232,8 @@ test "a mistake that passes may still show in a mix that wasn't tried" with scen
   })
 }
 
-const even_square = """
+// Unlike in `square`, the port that wins switch 4's tie is also its first.
+const forgiving_square = """
   switch 1 2 3 4
   cable 1:1 2:1 cost 4
   cable 1:2 3:1 cost 4
@@ -277,7 +281,7 @@ const harmless_watched = """
 
 test "the report says so for a chosen mix too, before any timeline" with scenarios {
   with_tool(() => {
-    expect run_command("--new 4 --mistake skip-tie-breaks --watch 1", input: even_square)
+    expect run_command("--new 4 --mistake skip-tie-breaks --watch 1", input: forgiving_square)
       == CommandResult { stdout: harmless_watched }
   })
 }
@@ -325,9 +329,7 @@ test "a repaired cable carries frames again, once its ports have waited" with sc
 // With 60 switches, the rumor of switch 1 goes round the triangle for longer than a port waits.
 test "a frame can go round a loop before the network has settled, and is reported" with scenarios {
   with_tool(() => {
-    ids = List.filled_by(60, at => "{at + 1}").join(" ")
-    cables = "cable 1:1 2:3\ncable 2:2 3:1\ncable 3:2 4:1\ncable 4:2 2:1"
-    input = "switch {ids}\n{cables}\ncut 1:1, wait 40, send 2 3\nsend 2 3"
+    input = "{hanging_triangle(switches: 60)}\ncut 1:1, wait 40, send 2 3\nsend 2 3"
     result = run_command("--new 2", input: input)
     expect result.exit_code == 0
     expect result.stdout.lines().filter(line => line.contains("the frame")) == [
@@ -341,15 +343,10 @@ test "a frame can go round a loop before the network has settled, and is reporte
 // the frame from 2, and is then blocked again.
 test "a frame isn't lost to an address that a blocked port once learned" with scenarios {
   with_tool(() => {
-    cables = "cable 1:1 2:3\ncable 2:2 3:1\ncable 3:2 4:1\ncable 4:2 2:1"
-    input = "switch 1 2 3 4\n{cables}\ncut 1:1, wait 20, send 2 1\nsend 4 2"
+    input = "{hanging_triangle(switches: 4)}\ncut 1:1, wait 20, send 2 1\nsend 4 2"
     expect run_command("", input: input).stdout.lines().filter(line => line.contains("from 4 to 2"))
       == ["  the frame from 4 to 2 arrived; its copies crossed 1 cable"]
   })
-}
-
-fn refused(message: Str) -> CommandResult {
-  CommandResult { exit_code: 2, stderr: "switches: {message}\n" }
 }
 
 test "a scenario that can't be read is refused" with scenarios {
@@ -430,12 +427,9 @@ const election_timeline = """
 
 test "--watch shows the election, and hellos aging out" with scenarios {
   with_tool(() => {
-    expect watched(square.utf8_lossy(), [1]) == election_timeline
+    expect watched("{square}\nsend 4 1\ncut 2:2\nrestart 1", [1]) == election_timeline
   })
 }
-
-const even_triangle =
-  "switch 1 2 3\ncable 1:1 2:1 cost 4\ncable 1:2 3:1 cost 4\ncable 2:2 3:2 cost 4"
 
 const repair_timelines = """
 
@@ -690,7 +684,7 @@ const mistaken_timelines = """
 
 test "with a mistake and no mix, the all-new network is watched" with scenarios {
   with_tool(() => {
-    input = square.utf8_lossy().replace("send 4 1", "")
+    input = "{square}\ncut 2:2\nrestart 1"
     expect watched(input, [1, 2], "--mistake skip-tie-breaks", 1) == mistaken_timelines
   })
 }
@@ -747,16 +741,6 @@ test "and 13 loop after a single cut" with scenarios {
   })
 }
 
-const short_delay = """
-  switch 1 2 3
-  cable 1:1 2:1 cost 4
-  cable 2:2 3:2 cost 4
-  cable 3:1 1:2 cost 4
-  forward-delay 4
-  cut 1:1
-  repair 1:1
-  """
-
 const short_delay_output = """
   Step 1, power on: settled after 22 s
     root 1: 1 2 3
@@ -805,19 +789,10 @@ const short_delay_output = """
 
 test "a shorter delay shortens the split that a repair causes" with scenarios {
   with_tool(() => {
-    expect run_command("--watch 3", input: short_delay)
-      == CommandResult { stdout: short_delay_output }
+    input = "{even_triangle}\nforward-delay 4\ncut 1:1\nrepair 1:1"
+    expect run_command("--watch 3", input: input) == CommandResult { stdout: short_delay_output }
   })
 }
-
-const short_age = """
-  switch 1 2 3
-  cable 1:1 2:1 cost 4
-  cable 2:2 3:2 cost 4
-  cable 3:1 1:2 cost 4
-  max-age 6
-  cut 1:1
-  """
 
 const short_age_output = """
   Step 1, power on: settled after 31 s
@@ -861,11 +836,12 @@ const short_age_output = """
 
 test "a shorter age drops a mix's stale hello sooner, and leaves the delay alone" with scenarios {
   with_tool(() => {
-    expect run_command("--new 3 --watch 2", input: short_age)
+    expect run_command("--new 3 --watch 2", input: "{even_triangle}\nmax-age 6\ncut 1:1")
       == CommandResult { stdout: short_age_output }
   })
 }
 
+// This is written out, since its timers are among the lines of its wiring.
 const slowest = """
   forward-delay 30  # the slowest
   switch 1 2 3
@@ -948,16 +924,6 @@ test "with a delay that's short for the age, four switches loop, and the run pas
   })
 }
 
-const both_timers = """
-  switch 1 2 3 4
-  cable 1:1 2:1 cost 4
-  cable 1:2 3:1 cost 4
-  cable 2:2 4:2 cost 4
-  cable 3:2 4:1 cost 4
-  max-age 10
-  forward-delay 7
-  """
-
 const both_timers_output = """
   Step 1, power on: settled after 15 s
     root 1: 1 2 3 4
@@ -1006,7 +972,8 @@ const both_timers_output = """
 
 test "a mistaken mix has both timers from power on" with scenarios {
   with_tool(() => {
-    expect run_command("--new 4 --mistake skip-tie-breaks --watch 1", input: both_timers)
+    input = "{square}\nmax-age 10\nforward-delay 7"
+    expect run_command("--new 4 --mistake skip-tie-breaks --watch 1", input: input)
       == CommandResult { exit_code: 1, stdout: both_timers_output }
   })
 }

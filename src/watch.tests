@@ -2,6 +2,7 @@
 import ./helpers { DrawnCable, SmallId, drawn_wiring }
 import ./mistakes { Mistake }
 import ./network { Network, Place, Timers }
+import ./samples { hanging_triangle }
 
 fn port_line(label: Str, network: Network, is_listed: fn(Place) -> Bool) -> Text {
   names = network.places().filter(is_listed).map(place => "{network.end(place)}")
@@ -203,9 +204,7 @@ test "every timeline is the model's, whatever the mix, the mistake and the steps
 }
 
 test "a large network's loop has a span, though no frame meets it" {
-  ids = List.filled_by(60, at => "{at + 1}").join(" ")
-  cables = "cable 1:1 2:3\ncable 2:2 3:1\ncable 3:2 4:1\ncable 4:2 2:1"
-  text = checked_run("switch {ids}\n{cables}\ncut 1:1", [], [2], election.elect)
+  text = checked_run("{hanging_triangle(switches: 60)}\ncut 1:1", [], [2], election.elect)
   expect text.lines().last() == "  loop: 35 s to 62 s"
 }
 
