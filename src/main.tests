@@ -1,6 +1,6 @@
 // These tests run the real main, and the real C code, on a simulated machine.
 import server/scenarios { CommandResult, run_command }
-import ./samples { even_triangle, hanging_triangle, square }
+import ./samples { even_triangle, hanging_triangle, pair, square }
 
 const square_file: [u8] = embed "../examples/square.net"
 
@@ -11,6 +11,15 @@ pub fn with_tool(scene: fn()) {
 
 pub fn refused(message: Str) -> CommandResult {
   CommandResult { exit_code: 2, stderr: "switches: {message}\n" }
+}
+
+// Returns what --watch adds to the output. All else has to be as it is without it.
+pub fn timelines(input: Str, steps: [Int], options: Str = "", exit_code: u8 = 0) -> Text {
+  plain = run_command(options, input: input)
+  result = run_command("{options} {steps.map(step => "--watch {step}").join(" ")}", input: input)
+  expect plain.exit_code == exit_code and result.exit_code == exit_code and result.stderr == ""
+  expect result.stdout.starts_with(plain.stdout)
+  result.stdout.trim_prefix(plain.stdout)
 }
 
 const square_story = """
@@ -163,178 +172,6 @@ test "a message's line number counts each LF, CR LF and CR" with scenarios {
   })
 }
 
-// Returns what --watch adds to the output. All else has to be as it is without it.
-fn watched(input: Str, steps: [Int], options: Str = "", exit_code: u8 = 0) -> Text {
-  plain = run_command(options, input: input)
-  result = run_command("{options} {steps.map(step => "--watch {step}").join(" ")}", input: input)
-  expect plain.exit_code == exit_code and result.exit_code == exit_code and result.stderr == ""
-  expect result.stdout.starts_with(plain.stdout)
-  result.stdout.trim_prefix(plain.stdout)
-}
-
-const election_timeline = """
-
-  Step 1 with all old, second by second:
-    0 s, power on
-    1 s
-      listening: 1:1 1:2 2:1 2:2 3:1 3:2 4:1 4:2
-    2 s
-      switch 2 has root 1 at cost 4
-      switch 3 has root 1 at cost 4
-      switch 4 has root 2 at cost 4
-      root port: 2:1 3:1 4:2
-    3 s
-      switch 4 has root 1 at cost 8
-      blocked: 4:1
-      blocking: 4:1
-    16 s
-      learning: 1:1 1:2 2:1 2:2 3:1 3:2 4:2
-    22 s
-      hello too old: 1:1 1:2 2:2 3:2
-    31 s
-      forwarding: 1:1 1:2 2:1 2:2 3:1 3:2 4:2
-    split: 0 s to 31 s
-    loop: never
-
-  """
-
-test "--watch shows the election, and hellos aging out" with scenarios {
-  with_tool(() => {
-    expect watched("{square}\nsend 4 1\ncut 2:2\nrestart 1", [1]) == election_timeline
-  })
-}
-
-const repair_timelines = """
-
-  Step 2 with all old, second by second:
-    0 s, cut 1:1
-      down: 1:1 2:1
-      blocking: 1:1 2:1
-    1 s
-      switch 2 has root 2 at cost 0
-    2 s
-      designated: 3:2
-      listening: 3:2
-    3 s
-      switch 2 has root 1 at cost 8
-      root port: 2:2
-    10 s, send 2 3
-      the frame from 2 to 3 was lost; its copies crossed 1 cable
-    17 s
-      learning: 3:2
-    23 s
-      hello too old: 3:2
-    32 s
-      forwarding: 3:2
-    split: 0 s to 32 s
-    loop: never
-
-  Step 3 with all old, second by second:
-    0 s, repair 1:1
-      designated: 1:1 2:1
-    1 s
-      listening: 1:1 2:1
-    2 s
-      switch 2 has root 1 at cost 4
-      root port: 2:1
-      designated: 2:2
-    3 s
-      blocked: 3:2
-      blocking: 3:2
-    16 s
-      learning: 1:1 2:1
-    20 s
-      hello too old: 1:1
-    22 s
-      hello too old: 2:2
-    31 s
-      forwarding: 1:1 2:1
-    split: 3 s to 31 s
-    loop: never
-
-  """
-
-test "steps are watched once each and in order, and a repair splits the network" with scenarios {
-  with_tool(() => {
-    input = "{even_triangle}\ncut 1:1, wait 10, send 2 3\nrepair 1:1"
-    expect watched(input, [3, 2, 3]) == repair_timelines
-  })
-}
-
-const pair = "switch 1 2\ncable 1:1 2:1 cost 19"
-
-const waiting_timelines = """
-
-  Step 2 with all old, second by second:
-    0 s, restart 2
-      switch 2 has root 2 at cost 0
-      designated: 2:1
-      blocking: 1:1 2:1
-    1 s
-      listening: 1:1 2:1
-    2 s
-      switch 2 has root 1 at cost 19
-      root port: 2:1
-    16 s
-      learning: 1:1 2:1
-    22 s
-      hello too old: 1:1
-    31 s
-      forwarding: 1:1 2:1
-    1000000000000 s, send 1 2
-      the frame from 1 to 2 arrived; its copies crossed 1 cable
-    1000000000000 s, restart 1
-      designated: 2:1
-      blocking: 1:1 2:1
-    1000000000001 s
-      switch 2 has root 2 at cost 0
-      listening: 1:1 2:1
-    1000000000002 s
-      switch 2 has root 1 at cost 19
-      root port: 2:1
-    1000000000016 s
-      learning: 1:1 2:1
-    1000000000022 s
-      hello too old: 1:1
-    1000000000031 s
-      forwarding: 1:1 2:1
-    split: 0 s to 31 s, 1000000000000 s to 1000000000031 s
-    loop: never
-
-  Step 3 with all old, second by second:
-    split: never
-    loop: never
-
-  Step 4 with all old, second by second:
-    0 s, repair 1:1
-    split: never
-    loop: never
-
-  """
-
-test "a watched wait counts in full, and has no entry of its own" with scenarios {
-  with_tool(() => {
-    events = "restart 2, wait 1000000000000, send 1 2, restart 1\nwait 7\nrepair 1:1"
-    expect watched("{pair}\n{events}", [2, 3, 4]) == waiting_timelines
-  })
-}
-
-test "a step's waits can add up to more than 64 bits hold" with scenarios {
-  with_tool(() => {
-    waits = "wait {Size.largest()}, ".repeat(256)
-    expect watched("{pair}\n{waits}restart 2", [2])
-      .contains("  split: 18446744073709551616 s to 18446744073709551647 s\n")
-  })
-}
-
-test "a second is judged after all its events, even those after a wait of 0" with scenarios {
-  with_tool(() => {
-    input = "{pair}\ncut 1:1\nrepair 1:1, wait 0, cut 1:1\nrepair 1:1, wait 31, restart 2"
-    expect watched(input, [3, 4]).lines().filter(line => line.contains("split"))
-      == ["  split: never", "  split: 0 s to 62 s"]
-  })
-}
-
 test "a step that the scenario doesn't have can't be watched" with scenarios {
   with_tool(() => {
     input = "{pair}\nrestart 1"
@@ -345,120 +182,6 @@ test "a step that the scenario doesn't have can't be watched" with scenarios {
       expect result.exit_code == 2 and result.stdout == ""
       expect result.stderr.lines()[0].contains("--watch")
     }
-  })
-}
-
-const mixed_timeline = """
-
-  Step 2 with 2, 3 new, second by second:
-    0 s, cut 1:1
-      down: 1:1 2:1
-      blocking: 1:1 2:1
-    0 s, cut 1:2
-      down: 1:2 3:1
-      blocking: 1:2 3:1
-    1 s
-      switch 2 has root 2 at cost 0
-      switch 3 has root 1 at cost 8
-      root port: 3:2
-      listening: 3:2
-    2 s
-      switch 3 has root 2 at cost 4
-    16 s
-      learning: 3:2
-    31 s
-      forwarding: 3:2
-    split: 0 s to 31 s
-    loop: never
-    differs from the old: never
-
-  """
-
-test "a watched mix is compared with the old network" with scenarios {
-  with_tool(() => {
-    expect watched("{even_triangle}\ncut 1:1, cut 1:2", [2], "--new 3 --new 2") == mixed_timeline
-  })
-}
-
-const looping_timelines = """
-
-  Step 1 with 3 new, second by second:
-    0 s, power on
-    1 s
-      listening: 1:1 1:2 2:1 2:2 3:1 3:2 3:3 4:1
-    2 s
-      switch 2 has root 1 at cost 4
-      switch 3 has root 1 at cost 4
-      switch 4 has root 3 at cost 4
-      root port: 2:1 3:1 4:1
-    3 s
-      switch 4 has root 1 at cost 8
-    16 s
-      learning: 1:1 1:2 2:1 2:2 3:1 3:2 3:3 4:1
-    22 s
-      hello too old: 1:1 1:2 3:3
-    31 s
-      forwarding: 1:1 1:2 2:1 2:2 3:1 3:2 3:3 4:1
-    split: 0 s to 31 s
-    loop: 31 s onward
-    differs from the old: first at 3 s, port 3:2
-
-  Step 2 with 3 new, second by second:
-    5 s, send 1 4
-      the frame from 1 to 4 arrived; its copies crossed 5 cables, and went round a loop
-    split: never
-    loop: 0 s onward
-    differs from the old: first at 0 s, port 3:2
-
-  """
-
-test "a watched mix has its own frames and loops" with scenarios {
-  with_tool(() => {
-    input = "{even_triangle}\nswitch 4\ncable 3:3 4:1 cost 4\nwait 5, send 1 4"
-    expect watched(input, [1, 2], "--new 3 --mistake never-block", 1) == looping_timelines
-  })
-}
-
-const mistaken_timelines = """
-
-  Step 1 with all new, second by second:
-    0 s, power on
-    1 s
-      listening: 1:1 1:2 2:1 2:2 3:1 3:2 4:1 4:2
-    2 s
-      switch 2 has root 1 at cost 4
-      switch 3 has root 1 at cost 4
-      switch 4 has root 2 at cost 4
-      root port: 2:1 3:1 4:2
-    3 s
-      switch 4 has root 1 at cost 8
-      root port: 4:1
-      blocked: 4:2
-      blocking: 4:2
-    16 s
-      learning: 1:1 1:2 2:1 2:2 3:1 3:2 4:1
-    22 s
-      hello too old: 1:1 1:2 2:2 3:2
-    31 s
-      forwarding: 1:1 1:2 2:1 2:2 3:1 3:2 4:1
-    split: 0 s to 31 s
-    loop: never
-    differs from the old: first at 3 s, port 4:1
-
-  Step 2 with all new, second by second:
-    0 s, cut 2:2
-      down: 2:2 4:2
-      blocking: 2:2
-    split: never
-    loop: never
-    differs from the old: first at 0 s, port 4:1
-
-  """
-
-test "with a mistake and no mix, the all-new network is watched" with scenarios {
-  with_tool(() => {
-    input = "{square}\ncut 2:2\nrestart 1"
-    expect watched(input, [1, 2], "--mistake skip-tie-breaks", 1) == mistaken_timelines
   })
 }
 
@@ -500,7 +223,7 @@ test "with the usual timers, five switches loop if their root comes back for a m
     with scenarios {
   with_tool(() => {
     expect run_command("", input: flapping) == CommandResult { stdout: flapping_output }
-    expect watched(flapping, [2]).ends_with("  loop: 32 s to 40 s\n")
+    expect timelines(flapping, [2]).ends_with("  loop: 32 s to 40 s\n")
   })
 }
 
@@ -510,7 +233,7 @@ test "and 13 loop after a single cut" with scenarios {
     ids = List.filled_by(13, at => "{at + 1}").join(" ")
     chain = List.filled_by(11, at => "cable {at + 2}:2 {at + 3}:3\n").join("")
     input = "switch {ids}\ncable 1:1 13:1\n{chain}cable 13:4 13:5\ncut 1:1"
-    expect watched(input, [2]).ends_with("  loop: 31 s to 32 s\n")
+    expect timelines(input, [2]).ends_with("  loop: 31 s to 32 s\n")
   })
 }
 

@@ -1,5 +1,7 @@
 // The wiring of the small networks that several tests play. None ends with a newline.
 
+pub const pair = "switch 1 2\ncable 1:1 2:1 cost 19"
+
 // Port 3:2 is blocked.
 pub const even_triangle = """
   switch 1 2 3
