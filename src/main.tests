@@ -1,16 +1,13 @@
-// These tests run the real main, and the real C code, on a simulated machine.
+// These tests run the real main, and the real C code, on a simulated machine. This file has the
+// ordinary reports, and the helpers that it shares with the other main_*.tests files.
 import server/scenarios { CommandResult, run_command }
-import ./samples { hanging_triangle, pair }
+import ./samples { hanging_triangle }
 
 const square_file: [u8] = embed "../examples/square.net"
 
 // The machine has one file, square.net.
 pub fn with_tool(scene: fn()) {
   scenarios.run(main, autostart: false, files: [("square.net", square_file.utf8_lossy())], scene)
-}
-
-pub fn refused(message: Str) -> CommandResult {
-  CommandResult { exit_code: 2, stderr: "switches: {message}\n" }
 }
 
 // Returns what --watch adds to the output. All else has to be as it is without it.
@@ -64,7 +61,6 @@ test "--new chooses the mix" with scenarios {
     lines = run_command("square.net --new 4 --new 2").stdout.lines().map(line => "{line}")
     expect lines.filter(line => line.contains("a sound tree")).map(line => "{line.cut(':').0}")
       == ["With all old", "With 2, 4 new", "With all new"]
-    expect run_command("square.net --new 5") == refused("--new: there's no switch 5")
   })
 }
 
@@ -131,16 +127,6 @@ test "a frame isn't lost to an address that a blocked port once learned" with sc
   })
 }
 
-test "a scenario that can't be read is refused" with scenarios {
-  with_tool(() => {
-    expect run_command("x") == refused("\"x\": no such file or folder")
-    expect run_command("", input: "") == refused("there are no switches")
-    expect run_command("", input: "switch 1\nrestart 2") == refused("line 2: there's no switch 2")
-    scenarios.write_file("latin", [u8(0xe9)])
-    expect run_command("latin") == refused("the scenario isn't UTF-8 text")
-  })
-}
-
 const cut_pair_output = """
   Step 1, power on: settled after 31 s
     root 1: 1 2
@@ -162,38 +148,5 @@ test "a CR alone ends a line and its comment" with scenarios {
   with_tool(() => {
     expect run_command("", input: "switch 1 2 # two\rcable 1:1 2:1\rcut 1:1\r")
       == CommandResult { stdout: cut_pair_output }
-  })
-}
-
-test "a message's line number counts each LF, CR LF and CR" with scenarios {
-  with_tool(() => {
-    expect run_command("", input: "switch 1 2\r\n# a pair\rcable 1:1 2:1\n\rcut 1:9\r")
-      == refused("line 5: port 1:9 has no cable")
-  })
-}
-
-test "a step that the scenario doesn't have can't be watched" with scenarios {
-  with_tool(() => {
-    input = "{pair}\nrestart 1"
-    expect run_command("--watch 1 --watch 3", input: input) == refused("--watch: there's no step 3")
-    expect run_command("--watch 0", input: input) == refused("--watch: there's no step 0")
-    for step in ["-1", "one", "1.5", "99999999999999999999", ""] {
-      result = run_command("--watch {step}", input: input)
-      expect result.exit_code == 2 and result.stdout == ""
-      expect result.stderr.lines()[0].contains("--watch")
-    }
-  })
-}
-
-test "a timer that can't be accepted gives its line, and no report" with scenarios {
-  with_tool(() => {
-    expect run_command("", input: "switch 1 2\ncable 1:1 2:1\nmax-age 5")
-      == refused("line 3: expected seconds from 6 to 40, but found \"5\"")
-    expect run_command("", input: "switch 1 2\nforward-delay 10\ncable 1:1 2:1\nforward-delay 10")
-      == refused("line 4: forward-delay is already set")
-    expect run_command(
-      "",
-      input: "switch 1 2\nforward-delay 10\ncable 1:1 2:1\ncut 1:1\nmax-age 10",
-    ) == refused("line 5: max-age has to come before the first event")
   })
 }
