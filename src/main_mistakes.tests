@@ -67,6 +67,53 @@ test "a port is explained from the first mix that differs, at the step where it 
   })
 }
 
+const passing_tie = """
+  switch 1 2
+  cable 1:1 2:1 cost 1
+  cable 1:2 2:3 cost 4
+  cable 1:3 2:2 cost 4
+  cut 1:1
+  repair 1:1
+  """
+
+const passing_tie_output = """
+  Step 1, power on: settled after 31 s
+    root 1: 1 2
+    forwarding: 1:1-2:1
+    blocked: 2:2 2:3
+  Step 2, cut 1:1: settled after 31 s
+    root 1: 1 2
+    forwarding: 1:2-2:3
+    blocked: 2:2
+    cut: 1:1-2:1
+  Step 3, repair 1:1: settled after 31 s
+    root 1: 1 2
+    forwarding: 1:1-2:1
+    blocked: 2:2 2:3
+
+  With all old: a sound tree after every step
+  With 1 new: the same ports as the old; a sound tree after every step
+  With all new: port 2:2 differs at step 2; a sound tree after every step
+
+  The first differing port is 2:2, after step 2.
+    With all old: it's blocked and blocking, because
+      - port 3 beats port 2 as the way to the root: both cost 4, and sending port 2 is lower than 3
+      - the hello from 1:3 beats its own: cost 0 is lower than cost 4
+    With all new: it's the root port and forwarding, but by the rules it's blocked, because
+      - port 3 beats port 2 as the way to the root: both cost 4, and sending port 2 is lower than 3
+      - the hello from 1:3 beats its own: cost 0 is lower than cost 4
+    With all new, these break the rules:
+      - switch 2 makes port 2 the root port, where by the rules it's blocked
+
+  """
+
+test "a difference fails the run, even if a later step undoes it" with scenarios {
+  with_tool(() => {
+    expect run_command("--mistake skip-tie-breaks", input: passing_tie)
+      == CommandResult { exit_code: 1, stdout: passing_tie_output }
+  })
+}
+
 test "never blocking makes a loop" with scenarios {
   with_tool(() => {
     result = run_command("square.net --mistake never-block")

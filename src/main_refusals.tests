@@ -40,6 +40,8 @@ test "a timer that can't be accepted gives its line, and no report" with scenari
 test "a switch that the scenario doesn't have can't be new" with scenarios {
   with_tool(() => {
     expect run_command("square.net --new 5") == refused("--new: there's no switch 5")
+    expect run_command("--new 2 --new 9", input: "switch 1 2\ncable 1:1 2:1\n")
+      == refused("--new: there's no switch 9")
   })
 }
 

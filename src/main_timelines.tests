@@ -1,5 +1,5 @@
 // What the command adds to its report with --watch.
-import server/scenarios
+import server/scenarios { CommandResult, run_command }
 import ./main { timelines, with_tool }
 import ./samples { even_triangle, pair, square }
 
@@ -145,6 +145,104 @@ test "a watched wait counts in full, and has no entry of its own" with scenarios
   with_tool(() => {
     events = "restart 2, wait 1000000000000, send 1 2, restart 1\nwait 7\nrepair 1:1"
     expect timelines("{pair}\n{events}", [2, 3, 4]) == waiting_timelines
+  })
+}
+
+const two_clocks_output = """
+  Step 1, power on: settled after 31 s
+    root 1: 1 2 3
+    forwarding: 1:1-2:1 1:2-3:1
+    blocked: 3:2
+  Step 2, cut 1:1, wait 60: already settled
+    root 1: 1 2 3
+    forwarding: 1:2-3:1 2:2-3:2
+    cut: 1:1-2:1
+  Step 3, repair 1:1, wait 20, send 2 3: settled after 11 s
+    root 1: 1 2 3
+    forwarding: 1:1-2:1 1:2-3:1
+    blocked: 3:2
+    the frame from 2 to 3 was lost; its copies crossed 1 cable
+
+  With all old: a sound tree after every step
+  With 2 new: the same ports as the old; a sound tree after every step
+  With all new: the same ports as the old; a sound tree after every step
+
+  Old, mixed and new networks all settle on the same links.
+
+  Step 3 with 2 new, second by second:
+    0 s, repair 1:1
+      designated: 1:1 2:1
+    1 s
+      listening: 1:1 2:1
+    2 s
+      switch 2 has root 1 at cost 4
+      root port: 2:1
+      designated: 2:2
+    3 s
+      blocked: 3:2
+      blocking: 3:2
+    16 s
+      learning: 1:1 2:1
+    20 s
+      hello too old: 1:1
+    20 s, send 2 3
+      the frame from 2 to 3 was lost; its copies crossed 1 cable
+    22 s
+      hello too old: 2:2
+    31 s
+      forwarding: 1:1 2:1
+    split: 3 s to 31 s
+    loop: never
+    differs from the old: never
+
+  """
+
+test "the report's time counts from a step's last event, and a timeline's from its start"
+    with scenarios {
+  with_tool(() => {
+    input = "{even_triangle}\ncut 1:1, wait 60\nrepair 1:1, wait 20, send 2 3"
+    expect run_command("--new 2 --watch 3", input: input)
+      == CommandResult { stdout: two_clocks_output }
+  })
+}
+
+const lone_switch_output = """
+  Step 1, power on: settled after 1 s
+    root 7: 7
+  Step 2, wait 0: already settled
+    the same tree
+  Step 3, restart 7, send 7 7: already settled
+    the same tree
+    the frame from 7 to 7 arrived; its copies crossed 0 cables
+
+  With all old: a sound tree after every step
+  With all new: the same ports as the old; a sound tree after every step
+
+  Old, mixed and new networks all settle on the same links.
+
+  Step 1 with all old, second by second:
+    0 s, power on
+    split: never
+    loop: never
+
+  Step 2 with all old, second by second:
+    split: never
+    loop: never
+
+  Step 3 with all old, second by second:
+    0 s, restart 7
+    0 s, send 7 7
+      the frame from 7 to 7 arrived; its copies crossed 0 cables
+    split: never
+    loop: never
+
+  """
+
+test "a lone switch's power on and restart have entries, and a wait of 0 has none" with scenarios {
+  with_tool(() => {
+    input = "switch 7\nwait 0\nrestart 7, send 7 7"
+    expect run_command("--watch 1 --watch 2 --watch 3", input: input)
+      == CommandResult { stdout: lone_switch_output }
   })
 }
 

@@ -156,6 +156,42 @@ test "a shorter age drops a mix's stale hello sooner, and leaves the delay alone
   })
 }
 
+const long_chain = """
+  switch 1 2 3 4 5 6 7 8 9
+  cable 1:2 2:1 cost 1
+  cable 2:2 3:1 cost 1
+  cable 3:2 4:1 cost 1
+  cable 4:2 5:1 cost 1
+  cable 5:2 6:1 cost 1
+  cable 6:2 7:1 cost 1
+  cable 7:2 8:1 cost 1
+  cable 8:2 9:1 cost 1
+  cable 9:8 9:9 cost 1
+  max-age 6
+  forward-delay 4
+  """
+
+const long_chain_output = """
+  Step 1, power on: settled after 11 s
+    root 1: 1 2 3 4 5 6 7 8 9
+    forwarding: 1:2-2:1 2:2-3:1 3:2-4:1 4:2-5:1 5:2-6:1 6:2-7:1 7:2-8:1 8:2-9:1
+    blocked: 9:9
+
+  With all old: a sound tree after every step
+  With 9 new: the same ports as the old; a sound tree after every step
+  With all new: the same ports as the old; a sound tree after every step
+
+  Old, mixed and new networks all settle on the same links.
+
+  """
+
+test "with the quickest timers, the end of a chain that's longer than the age hears its root"
+    with scenarios {
+  with_tool(() => {
+    expect run_command("--new 9", input: long_chain) == CommandResult { stdout: long_chain_output }
+  })
+}
+
 // This is written out, since its timers are among the lines of its wiring.
 const slowest = """
   forward-delay 30  # the slowest
