@@ -37,8 +37,7 @@ test "every difference is traced to mistaken switches alone" (
   mistake: Mistake,
 ) {
   ids: List<election.SwitchId> = replaced.map(id => id)
-  cables = drawn_wiring(drawn).cables.map(one => "cable {one.a} {one.b} cost {one.cost}\n")
-  text = explanation("switch 1 2 3 4 5 6 7\n{cables.join("")}", ids, mistake) else return
+  text = explanation(scenario_text(drawn_wiring(drawn)), ids, mistake) else return
   expect text.contains("With some new, these") and not text.contains("With all old, these")
   for id in 1..=7 {
     expect replaced.has(id) or not text.contains("- switch {id} ")

@@ -1,4 +1,4 @@
-import ./helpers { DrawnCable, cable, drawn_wiring, end }
+import ./helpers { DrawnCable, cable, drawn_wiring, end, scenario_text }
 
 const pair = "switch 2 1\ncable 1:1 2:7\n"
 
@@ -20,9 +20,8 @@ test "a scenario has its wiring, and a step for each line of events" {
 }
 
 test "any wiring reads back as it was written" (drawn: List<DrawnCable>) {
-  cables = drawn_wiring(drawn).cables
-  lines = cables.map(one => "cable {one.a} {one.b} cost {one.cost}\n")
-  expect parse("switch 1 2 3 4 5 6 7\n" + lines.join("")).wiring.cables == cables
+  wiring = drawn_wiring(drawn)
+  expect parse(scenario_text(wiring)).wiring.cables == wiring.cables
 }
 
 table Ending | characters: Str {

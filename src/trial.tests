@@ -1,8 +1,6 @@
-import ./helpers { DrawnCable, SmallId, drawn_wiring }
+import ./drawn_events { DrawnEvent, step_text }
+import ./helpers { DrawnCable, SmallId, drawn_wiring, scenario_text }
 import ./model
-
-// A cable is chosen by a u8, and named by either end.
-type DrawnEvent = cut(u8, Bool) | repair(u8, Bool) | restart(SmallId) | wait(u8)
 
 test "each step of a scenario ends as the model does, with the cuts and repairs so far" (
   first: DrawnCable,
@@ -11,30 +9,16 @@ test "each step of a scenario ends as the model does, with the cuts and repairs 
   steps: List<List<DrawnEvent>>,
 ) {
   wiring = drawn_wiring([first] + others)
-  var lines: List<Text> = ["switch 1 2 3 4 5 6 7"], cut = Set<Int>()
-  lines.append(wiring.cables.map(one => "cable {one.a} {one.b} cost {one.cost}"))
+  var input = scenario_text(wiring), cut = Set<Int>()
   var expected: List<List<Text>> = [model.expected(wiring, cut)]
 
   for events in steps.filter(events => not events.is_empty()) {
-    var words = List<Text>()
-    for event in events {
-      match event {
-        :cut(choice, is_a) | :repair(choice, is_a) => {
-          at = Int(choice) % wiring.cables.size
-          end = if is_a { wiring.cables[at].a } else { wiring.cables[at].b }
-          words.push(if event is :cut(_, _) { "cut {end}" } else { "repair {end}" })
-          if event is :cut(_, _) { cut.add(at) } else { cut.retain(other => other != at) }
-        }
-        :restart(id) => words.push("restart {id}")
-        :wait(seconds) => words.push("wait {seconds}")
-      }
-    }
-
-    lines.push(words.join(", "))
+    input.add(step_text(events, wiring))
+    for event in events { event.note_cuts(wiring, edit cut) }
     expected.push(model.expected(wiring, cut))
   }
 
-  outcomes = play(scenario.parse(lines.join("\n")), replaced.map(id => id), election.elect)
+  outcomes = play(scenario.parse(input), replaced.map(id => id), election.elect)
   expect outcomes.map(outcome => model.observed(outcome.network)) == expected
 }
 

@@ -1,5 +1,6 @@
 // Compares the timelines with a slow model, which keeps the network of every second, quiet or not.
-import ./helpers { DrawnCable, SmallId, drawn_wiring }
+import ./drawn_events { DrawnEvent, step_text }
+import ./helpers { DrawnCable, SmallId, drawn_wiring, scenario_text }
 import ./mistakes { Mistake }
 import ./network { Network, Place, Timers }
 import ./samples { hanging_triangle }
@@ -164,9 +165,6 @@ fn checked_run(
   text
 }
 
-// A cable is chosen by a u8.
-type DrawnEvent = cut(u8) | repair(u8) | restart(SmallId) | send(SmallId, SmallId) | wait(Pause)
-type Pause = Int where 0 <= it <= 40
 type DrawnEvents = List<DrawnEvent> where 1 <= it.size <= 8
 type DrawnSteps = List<(DrawnEvents, Bool)> where it.size <= 4
 
@@ -180,25 +178,16 @@ test "every timeline is the model's, whatever the mix, the mistake and the steps
   timers: Timers,
 ) {
   set_time_limit(120s)
-  cables = drawn_wiring([first] + others).cables
-  var lines: List<Text> = ["switch 1 2 3 4 5 6 7"], numbers = List<Int>()
-  lines.append(cables.map(one => "cable {one.a} {one.b} cost {one.cost}"))
-  lines.push(each("", "max-age {timers.max_age}\nforward-delay {timers.forward_delay}"))
+  wiring = drawn_wiring([first] + others)
+  var input = scenario_text(wiring), numbers = List<Int>()
+  input.add(each("", "max-age {timers.max_age}\nforward-delay {timers.forward_delay}\n"))
   if is_first_watched { numbers.push(1) }
   for at, (events, is_watched) in steps {
     if is_watched { numbers.push(at + 2) }
-    words = events.map(event => match event {
-      :cut(choice) => "cut {cables[Int(choice) % cables.size].a}"
-      :repair(choice) => "repair {cables[Int(choice) % cables.size].b}"
-      :restart(id) => "restart {id}"
-      :send(from, to) => "send {from} {to}"
-      :wait(seconds) => "wait {seconds}"
-    })
-
-    lines.push(words.join(", "))
+    input.add(step_text(events, wiring))
   }
 
-  _ = checked_run(lines.join("\n"), replaced.map(id => id), numbers, (id, ports) => {
+  _ = checked_run(input, replaced.map(id => id), numbers, (id, ports) => {
     mistakes.elect(mistake, id, ports)
   })
 }
