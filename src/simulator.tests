@@ -1,5 +1,6 @@
 // These tests call the real C code, in its sandbox.
 import random
+import ./drawn_events { DrawnEvent }
 import ./election
 import ./helpers {
   DrawnCable, SmallId, cable, chain, dear_costs, drawn_wiring, end, idle_ports, mesh, ring,
@@ -8,6 +9,7 @@ import ./mistakes { Mistake }
 import ./model
 import ./network { Port, State }
 import ./rest
+import ./trial
 
 fn Simulator.wait(edit self, seconds: Size) -> Size? { @run(seconds, election.elect) }
 
@@ -219,51 +221,44 @@ fn expect_frames_to_arrive(edit simulator: Simulator) {
   }
 }
 
-// Each u8 chooses one of the wiring's cables or switches.
-type Upset = cut(u8) | repair(u8) | restart(u8) | wait(Pause) | send(u8, u8) | settle
-type Pause = Int where 1 <= it <= 40
-
-fn chosen_switch(wiring: Wiring, choice: u8) -> SwitchId {
-  wiring.switches[Int(choice) % wiring.switches.size]
+fn Simulator.undergo(edit self, drawn: DrawnEvent, wiring: Wiring, edit cut: Set<Int>) {
+  if drawn.on(wiring) is some(event) { _ = trial.play_event(edit self, event, election.elect) }
+  drawn.note_cuts(wiring, edit cut)
 }
 
-fn Simulator.undergo(edit self, upset: Upset, wiring: Wiring, edit cut: Set<Int>) {
-  match upset {
-    :cut(choice) | :repair(choice) => {
-      if wiring.cables.is_empty() { return }
-      at = Int(choice) % wiring.cables.size
-      @set_cable(wiring.cables[at].a, upset is :repair(_))
-      if upset is :cut(_) { cut.add(at) } else { cut.retain(other => other != at) }
-    }
-    :restart(choice) => @restart(chosen_switch(wiring, choice))
-    :wait(seconds) => _ = @wait(seconds)
-    :send(from, to) => _ = @send(chosen_switch(wiring, from), chosen_switch(wiring, to))
-    :settle => {
-      _ = @settle()
-      expect model.observed(@snapshot()) == model.expected(wiring, cut)
-      expect misleading_addresses(@snapshot()) == []
-      expect_frames_to_arrive(edit self)
-    }
-  }
+fn Simulator.settle_and_check(edit self, wiring: Wiring, cut: Set<Int>) {
+  _ = @settle()
+  expect model.observed(@snapshot()) == model.expected(wiring, cut)
+  expect misleading_addresses(@snapshot()) == []
+  expect_frames_to_arrive(edit self)
 }
 
-// Puts an old and a mixed network through the same upsets, and returns each state that they settle
+// The network is left to settle after each step. The first one's events begin at power on.
+type DrawnSteps = List<List<DrawnEvent>> where it.size >= 1
+
+// Puts an old and a mixed network through the same steps, and returns each state that they settle
 // in.
 fn settle_in_step(
   wiring: Wiring,
   replaced: [SwitchId],
-  upsets: [Upset],
+  steps: DrawnSteps,
   timers: Timers = Timers {},
 ) -> List<Network> {
   var rests = List<Network>(), cut = Set<Int>()
   var old_network = Simulator.power_on(wiring, timers), mixed = Simulator.power_on(wiring, timers)
   for id in replaced { mixed.replace_election(id) }
-  for upset in upsets + [Upset.settle] {
-    old_network.undergo(upset, wiring, edit cut)
-    mixed.undergo(upset, wiring, edit cut)
+  for events in steps {
+    for event in events {
+      old_network.undergo(event, wiring, edit cut)
+      mixed.undergo(event, wiring, edit cut)
+      expect mixed.snapshot() == old_network.snapshot()
+    }
+
+    old_network.settle_and_check(wiring, cut)
+    mixed.settle_and_check(wiring, cut)
     network = mixed.snapshot()
     expect network == old_network.snapshot()
-    if upset == :settle { rests.push(network) }
+    rests.push(network)
   }
 
   rests
@@ -272,22 +267,23 @@ fn settle_in_step(
 test "old and mixed networks keep in step and settle as the model does, whatever happens" (
   drawn: List<DrawnCable>,
   replaced: List<SmallId>,
-  upsets: List<Upset>,
+  steps: DrawnSteps,
   tuned: Timers,
 ) {
   set_time_limit(120s)
   timers = each(Timers {}, tuned)
-  rests = settle_in_step(drawn_wiring(drawn), replaced.map(id => id), upsets, timers)
+  rests = settle_in_step(drawn_wiring(drawn), replaced.map(id => id), steps, timers)
   claim every network in rests { rest.is_settled(network) }
 }
 
 test "so they do with the dearest cables, and any identifiers and port numbers" (
   seed: u32,
-  upsets: List<Upset>,
+  steps: DrawnSteps,
 ) {
+  set_time_limit(120s)
   var rng = random.new(seed)
   wiring = mesh(edit rng, 8, reach: 4, costs: dear_costs)
-  rests = settle_in_step(wiring, wiring.switches.filter(_ => rng.chance(0.5)), upsets)
+  rests = settle_in_step(wiring, wiring.switches.filter(_ => rng.chance(0.5)), steps)
   claim every network in rests { rest.is_settled(network) }
 }
 
@@ -299,7 +295,7 @@ test "old and new switches take the cheaper path, whichever bit of its cost make
     cable(end(2, 2), end(3, 2), second),
   ]
 
-  _ = settle_in_step(Wiring { switches: [1, 2, 3], cables }, [1, 2, 3], [])
+  _ = settle_in_step(Wiring { switches: [1, 2, 3], cables }, [1, 2, 3], steps: [[]])
 }
 
 // Adds each port's state to its history, and looks back from any that has just started forwarding.
@@ -316,40 +312,52 @@ fn note_states(edit histories: List<List<State>>, network: Network, delay: Size)
   }
 }
 
+// Notes the states of each second, until the network has settled or the time is up.
+fn wait_and_note_states(
+  edit simulator: Simulator,
+  edit histories: List<List<State>>,
+  seconds: Size,
+  mistake: Mistake?,
+  delay: Size,
+) {
+  for _ in 0..seconds {
+    if simulator.run(1, (id, ports) => mistakes.elect(mistake, id, ports)) is not none { break }
+    note_states(edit histories, simulator.snapshot(), delay)
+  }
+}
+
 type FewCables = List<DrawnCable> where it.size <= 12
-type FewUpsets = List<Upset> where it.size <= 12
+type FewEvents = List<DrawnEvent> where it.size <= 12
+type FewSteps = List<FewEvents> where 1 <= it.size <= 13
 
 test "whatever happens, a port only forwards after a whole delay of listening and one of learning" (
   drawn: FewCables,
   replaced: List<SmallId>,
   mistake: Mistake?,
-  upsets: FewUpsets,
+  steps: FewSteps,
   timers: Timers,
 ) {
-  wiring = drawn_wiring(drawn)
-  var simulator = Simulator.power_on(wiring, timers), cut = Set<Int>()
+  (wiring, delay) = (drawn_wiring(drawn), timers.forward_delay)
+  var simulator = Simulator.power_on(wiring, timers)
   for id in replaced { simulator.replace_election(id) }
+  limit = simulator.settling_limit()
   var histories = List.filled(2 * drawn.size, List.filled(1, State.blocking))
-  for upset in upsets + [Upset.settle] {
-    seconds = match upset {
-      :wait(pause) => pause
-      :settle => simulator.settling_limit()
-      else => {
-        simulator.undergo(upset, wiring, edit cut)
-        0
+  for events in steps {
+    for event in events.filter_map(event => event.on(wiring)) {
+      if event is :wait(seconds) {
+        wait_and_note_states(edit simulator, edit histories, seconds, mistake, delay)
+        continue
+      }
+
+      // Any other event takes no time, but a port that it blocks has to start again.
+      _ = trial.play_event(edit simulator, event, election.elect)
+      network = simulator.snapshot()
+      for at, place in network.places() {
+        if network.port(place).state == :blocking { histories[at] = [State.blocking] }
       }
     }
 
-    // An event takes no time, but a port that it blocks has to start again.
-    network = simulator.snapshot()
-    for at, place in network.places() {
-      if network.port(place).state == :blocking { histories[at] = [State.blocking] }
-    }
-
-    for _ in 0..seconds {
-      if simulator.run(1, (id, ports) => mistakes.elect(mistake, id, ports)) is not none { break }
-      note_states(edit histories, simulator.snapshot(), timers.forward_delay)
-    }
+    wait_and_note_states(edit simulator, edit histories, limit, mistake, delay)
   }
 }
 
@@ -542,7 +550,7 @@ test "a port that's blocked while it's learning takes just its own addresses wit
 // A root with one cable is lost without any other link changing, and its rumor wakes spare ports.
 test "whichever second frames are sent in, a settled network's addresses all lead the right way" (
   seed: u32,
-  upset: Upset,
+  next_event: DrawnEvent?,
   tuned: Timers,
 ) {
   set_time_limit(120s)
@@ -559,10 +567,14 @@ test "whichever second frames are sent in, a settled network's addresses all lea
   for second in 0..60 {
     var simulator = settled(wiring, timers), cut = Set<Int>()
     simulator.cut_off(root, wiring, edit cut)
-    simulator.undergo(upset, wiring, edit cut)
+    match next_event {
+      some(event) => simulator.undergo(event, wiring, edit cut)
+      none => simulator.settle_and_check(wiring, cut)
+    }
+
     _ = simulator.wait(second)
     for from in wiring.switches { _ = simulator.send(from, root) }
-    simulator.undergo(:settle, wiring, edit cut)
+    simulator.settle_and_check(wiring, cut)
   }
 }
 
