@@ -66,11 +66,16 @@ test "the root is heard all round a ring that's longer than the usual age limit"
   expect idle_ports(network).words().count() == 1
 }
 
-test "a spare cable at the end of a long chain is blocked" {
-  count = each(19, 20, 21, 50, 1000)
+test "a chain hears its root and blocks a spare cable at its end, even if it's longer than max_age" {
+  (count, timers) = each(
+    (each(19, 20, 21, 50, 1000), Timers {}),
+    (each(6, 7, 8, 20, 50), Timers { max_age: 6, forward_delay: each(4, 30) }),
+  )
+
   var wiring = chain(count)
   wiring.cables.push(cable(end(count, 8), end(count, 9)))
-  expect idle_ports(settled(wiring).snapshot()) == "{count}:9"
+  network = settled(wiring, timers).snapshot()
+  expect network.switches.all(switch => switch.root == 1) and idle_ports(network) == "{count}:9"
 }
 
 test "impossible wiring is refused" {
@@ -127,40 +132,35 @@ fn Simulator.heard_at(self, switch_at: Size, port_at: Size) -> election.Hello? {
 
 // Switch 2 sends just one hello to switch 1, in the first second, and then makes that its root
 // port.
-test "a port keeps a hello that's no longer sent, for 20 seconds or as many as there are switches" {
-  (count, max_age) = each((2, 20), (20, 20), (21, 21), (50, 50))
-  var simulator = Simulator.power_on(chain(count), Timers {})
-  _ = simulator.wait(1)
-  for _ in 0..max_age {
-    _ = simulator.wait(1)
-    expect simulator.heard_at(0, 0)
-      == election.Hello { root: 2, cost: 0, sender: 2, sender_port: 1 }
-  }
+test "a hello that's no longer sent lasts for max_age, or as many seconds as there are switches" {
+  (count, timers, limit) = each(
+    (2, Timers {}, 20),
+    (20, Timers {}, 20),
+    (21, Timers {}, 21),
+    (50, Timers {}, 50),
+    (2, Timers { max_age: 6 }, 6),
+    (6, Timers { max_age: 6 }, 6),
+    (7, Timers { max_age: 6 }, 7),
+    (21, Timers { max_age: 40 }, 40),
+    (41, Timers { max_age: 40 }, 41),
+  )
 
-  _ = simulator.wait(1)
-  expect simulator.heard_at(0, 0) is none
-}
-
-test "max_age takes the place of those 20 seconds, for old and new switches, even after a restart" {
-  (max_age, count, limit) = each((6, 2, 6), (6, 6, 6), (6, 7, 7), (40, 21, 40), (40, 41, 41))
-  var simulator = Simulator.power_on(chain(count), Timers { max_age })
+  var simulator = Simulator.power_on(chain(count), timers)
   if each(false, true) { simulator.replace_election(1) }
+
+  // The first round begins with power on, and the second with a restart.
   for _ in 0..2 {
-    _ = simulator.wait(1 + limit)
-    expect simulator.heard_at(0, 0) is not none
+    _ = simulator.wait(1)
+    for _ in 0..limit {
+      _ = simulator.wait(1)
+      expect simulator.heard_at(0, 0)
+        == election.Hello { root: 2, cost: 0, sender: 2, sender_port: 1 }
+    }
+
     _ = simulator.wait(1)
     expect simulator.heard_at(0, 0) is none
-
     for id in 1..=count { simulator.restart(id) }
   }
-}
-
-test "a chain that's longer than max_age hears its root, and blocks a spare cable at its end" {
-  count = each(6, 7, 8, 20, 50)
-  var wiring = chain(count)
-  wiring.cables.push(cable(end(count, 8), end(count, 9)))
-  network = settled(wiring, Timers { max_age: 6, forward_delay: each(4, 30) }).snapshot()
-  expect network.switches.all(switch => switch.root == 1) and idle_ports(network) == "{count}:9"
 }
 
 // Switch 3 passes on the root's first hello in the next second, and then blocks that port.
@@ -434,17 +434,20 @@ test "so does a mesh with any timers" (
   lose_roots(seed, count, if is_thin { 2 } else { count }, [1, 2, 19], timers)
 }
 
-test "the settling limit is 6 times the age limit and 60 seconds more" {
-  (count, limit) = each((1, 180), (20, 180), (21, 186), (100, 660))
-  expect Simulator.power_on(chain(count), Timers {}).settling_limit() == limit
-}
+test "the settling limit is 6 times the age limit plus 4 times the delay" {
+  (count, timers, limit) = each(
+    (1, Timers {}, 180),
+    (20, Timers {}, 180),
+    (21, Timers {}, 186),
+    (100, Timers {}, 660),
+    (2, Timers { max_age: 6, forward_delay: 4 }, 52),
+    (7, Timers { max_age: 6, forward_delay: 4 }, 58),
+    (2, Timers { max_age: 6, forward_delay: 30 }, 156),
+    (2, Timers { max_age: 40, forward_delay: 4 }, 256),
+    (41, Timers { max_age: 40, forward_delay: 30 }, 366),
+  )
 
-test "with other timers, it's 6 times the age limit plus 4 times the delay" {
-  (count, max_age, forward_delay, limit) =
-    each((2, 6, 4, 52), (7, 6, 4, 58), (2, 6, 30, 156), (2, 40, 4, 256), (41, 40, 30, 366))
-
-  expect Simulator.power_on(chain(count), Timers { max_age, forward_delay }).settling_limit()
-    == limit
+  expect Simulator.power_on(chain(count), timers).settling_limit() == limit
 }
 
 test "only the replaced switches ask, and their answers are obeyed" {
