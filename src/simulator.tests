@@ -7,21 +7,10 @@ import ./helpers {
 }
 import ./mistakes { Mistake }
 import ./model
-import ./network { Port, State }
+import ./network { State }
 import ./rest
+import ./simulator_helpers { cut_off, settle, settle_and_check, settled, undergo, wait }
 import ./trial
-
-fn Simulator.wait(edit self, seconds: Size) -> Size? { @run(seconds, election.elect) }
-
-fn Simulator.settle(edit self) -> Size {
-  @wait(@settling_limit()) else panic("the network didn't settle")
-}
-
-fn settled(wiring: Wiring, timers: Timers = Timers {}) -> Simulator {
-  var simulator = Simulator.power_on(wiring, timers)
-  _ = simulator.settle()
-  simulator
-}
 
 test "a ring blocks the port that's furthest from the root" {
   network = settled(ring(4)).snapshot()
@@ -33,12 +22,12 @@ test "a ring blocks the port that's furthest from the root" {
 test "a port listens for 15 seconds and learns for 15 before it forwards" {
   var simulator = Simulator.power_on(chain(2), Timers {})
   for (seconds, state) in [(1, "listening"), (14, "listening"), (1, "learning"), (14, "learning")] {
-    expect simulator.wait(seconds) is none
+    expect wait(edit simulator, seconds) is none
     expect simulator.snapshot().switches[1].ports[0].state.name == state
   }
 
-  expect simulator.settle() == 1 and idle_ports(simulator.snapshot()) == ""
-  expect simulator.settle() == 0
+  expect settle(edit simulator) == 1 and idle_ports(simulator.snapshot()) == ""
+  expect settle(edit simulator) == 0
 }
 
 test "the clock can stop at just the seconds in which more than ages and timers change" {
@@ -91,23 +80,23 @@ test "impossible wiring is refused" {
 test "a cut wakes the spare link, and a repair blocks it again" {
   var simulator = settled(ring(4))
   simulator.set_cable(end(1, 2), false)
-  _ = simulator.settle()
+  _ = settle(edit simulator)
   expect idle_ports(simulator.snapshot()) == "1:2 2:1"
 
   simulator.set_cable(end(2, 1), true)
-  _ = simulator.settle()
+  _ = settle(edit simulator)
   expect idle_ports(simulator.snapshot()) == "3:2"
 }
 
 test "repairing a whole cable changes nothing, and nor does cutting a cut one" {
   var simulator = settled(ring(4))
   simulator.set_cable(end(1, 2), true)
-  expect simulator.settle() == 0
+  expect settle(edit simulator) == 0
 
   simulator.set_cable(end(1, 2), false)
-  _ = simulator.settle()
+  _ = settle(edit simulator)
   simulator.set_cable(end(2, 1), false)
-  expect simulator.settle() == 0
+  expect settle(edit simulator) == 0
 }
 
 // In a ring of even size, the bad news would reach the far side both ways at once, and end there.
@@ -118,11 +107,11 @@ test "a ring that loses its root believes in it until the hellos are too old" {
   var simulator = settled(wiring)
   simulator.set_cable(end(0, 1), false)
 
-  _ = simulator.wait(10)
+  _ = wait(edit simulator, 10)
   expect simulator.snapshot().switches[1..].any(switch => switch.root == 0)
-  _ = simulator.wait(10)
+  _ = wait(edit simulator, 10)
   expect simulator.snapshot().switches[1..].all(switch => switch.root != 0)
-  _ = simulator.settle()
+  _ = settle(edit simulator)
   expect simulator.snapshot().switches.map(switch => switch.root) == [0, 1, 1, 1]
 }
 
@@ -150,14 +139,14 @@ test "a hello that's no longer sent lasts for max_age, or as many seconds as the
 
   // The first round begins with power on, and the second with a restart.
   for _ in 0..2 {
-    _ = simulator.wait(1)
+    _ = wait(edit simulator, 1)
     for _ in 0..limit {
-      _ = simulator.wait(1)
+      _ = wait(edit simulator, 1)
       expect simulator.heard_at(0, 0)
         == election.Hello { root: 2, cost: 0, sender: 2, sender_port: 1 }
     }
 
-    _ = simulator.wait(1)
+    _ = wait(edit simulator, 1)
     expect simulator.heard_at(0, 0) is none
     for id in 1..=count { simulator.restart(id) }
   }
@@ -166,16 +155,16 @@ test "a hello that's no longer sent lasts for max_age, or as many seconds as the
 // Switch 3 passes on the root's first hello in the next second, and then blocks that port.
 test "a hello's age counts from when its root sent it" {
   var simulator = Simulator.power_on(ring(3), Timers {})
-  _ = simulator.wait(21)
+  _ = wait(edit simulator, 21)
   expect simulator.heard_at(1, 1) == election.Hello { root: 1, cost: 1, sender: 3, sender_port: 1 }
-  _ = simulator.wait(1)
+  _ = wait(edit simulator, 1)
   expect simulator.heard_at(1, 1) is none
 }
 
 test "a network hasn't settled while a hello is still aging, though every port forwards" {
   var simulator = Simulator.power_on(chain(50), Timers {})
-  expect simulator.wait(40) is none and idle_ports(simulator.snapshot()) == ""
-  expect simulator.settle() == 12
+  expect wait(edit simulator, 40) is none and idle_ports(simulator.snapshot()) == ""
+  expect settle(edit simulator) == 12
 }
 
 test "a restart stops a switch's links for a while, and leaves a cut cable cut" {
@@ -183,54 +172,7 @@ test "a restart stops a switch's links for a while, and leaves a cut cable cut" 
   simulator.set_cable(end(3, 2), false)
   simulator.restart(3)
   expect idle_ports(simulator.snapshot()) == "2:2 3:1 3:2 4:1"
-  expect simulator.settle() == 31 and idle_ports(simulator.snapshot()) == "3:2 4:1"
-}
-
-// Says whether forwarding links lead from this port to the computer. They mustn't have a loop.
-fn leads_to(network: Network, port: Port, computer: SwitchId) -> Bool {
-  if not network.forwards(port.far) { return false }
-  next = network.switches[port.far.switch_at]
-  next.id == computer
-    or next.ports.any(out => out != network.port(port.far) and leads_to(network, out, computer))
-}
-
-fn misleading_addresses(network: Network) -> List<Text> {
-  var found = List<Text>()
-  for switch in network.switches {
-    for address in switch.addresses {
-      port = switch.ports.first_where(port => port.view.number == address.port)
-        else panic("a switch learns on its own ports")
-
-      if not leads_to(network, port, address.computer) {
-        found.push("{address.computer} on {switch.id}:{address.port}")
-      }
-    }
-  }
-
-  found
-}
-
-// Whatever was learned before, a frame reaches just the switches that have its sender's root.
-fn expect_frames_to_arrive(edit simulator: Simulator) {
-  switches = simulator.snapshot().switches
-  for from in switches {
-    for to in switches {
-      delivery = simulator.send(from.id, to.id)
-      expect delivery.has_arrived == (from.root == to.root) and not delivery.has_looped
-    }
-  }
-}
-
-fn Simulator.undergo(edit self, drawn: DrawnEvent, wiring: Wiring, edit cut: Set<Int>) {
-  if drawn.on(wiring) is some(event) { _ = trial.play_event(edit self, event, election.elect) }
-  drawn.note_cuts(wiring, edit cut)
-}
-
-fn Simulator.settle_and_check(edit self, wiring: Wiring, cut: Set<Int>) {
-  _ = @settle()
-  expect model.observed(@snapshot()) == model.expected(wiring, cut)
-  expect misleading_addresses(@snapshot()) == []
-  expect_frames_to_arrive(edit self)
+  expect settle(edit simulator) == 31 and idle_ports(simulator.snapshot()) == "3:2 4:1"
 }
 
 // The network is left to settle after each step. The first one's events begin at power on.
@@ -249,13 +191,13 @@ fn settle_in_step(
   for id in replaced { mixed.replace_election(id) }
   for events in steps {
     for event in events {
-      old_network.undergo(event, wiring, edit cut)
-      mixed.undergo(event, wiring, edit cut)
+      undergo(edit old_network, event, wiring, edit cut)
+      undergo(edit mixed, event, wiring, edit cut)
       expect mixed.snapshot() == old_network.snapshot()
     }
 
-    old_network.settle_and_check(wiring, cut)
-    mixed.settle_and_check(wiring, cut)
+    settle_and_check(edit old_network, wiring, cut)
+    settle_and_check(edit mixed, wiring, cut)
     network = mixed.snapshot()
     expect network == old_network.snapshot()
     rests.push(network)
@@ -362,17 +304,9 @@ test "whatever happens, a port only forwards after a whole delay of listening an
 }
 
 // The settling limit is twice what a working protocol needs, so this allows only half of it.
-fn Simulator.expect_to_settle(edit self, wiring: Wiring, cut: Set<Int>) {
-  expect @wait(@settling_limit() / 2 + 1) is not none
-  expect model.observed(@snapshot()) == model.expected(wiring, cut)
-}
-
-fn Simulator.cut_off(edit self, id: SwitchId, wiring: Wiring, edit cut: Set<Int>) {
-  for at, one in wiring.cables {
-    if one.a.switch_id != id and one.b.switch_id != id { continue }
-    @set_cable(one.a, false)
-    cut.add(at)
-  }
+fn expect_to_settle(edit simulator: Simulator, wiring: Wiring, cut: Set<Int>) {
+  expect wait(edit simulator, simulator.settling_limit() / 2 + 1) is not none
+  expect model.observed(simulator.snapshot()) == model.expected(wiring, cut)
 }
 
 // The age limit grows with the switches, and a lost root's rumor has many loops to go round.
@@ -388,22 +322,22 @@ fn lose_roots(
   heirs = wiring.switches.sorted()
   var simulator = Simulator.power_on(wiring, timers)
   for id in heirs.filter(_ => rng.chance(0.5)) { simulator.replace_election(id) }
-  simulator.expect_to_settle(wiring, cut)
+  expect_to_settle(edit simulator, wiring, cut)
 
-  simulator.cut_off(heirs[0], wiring, edit cut)
-  simulator.expect_to_settle(wiring, cut)
+  cut_off(edit simulator, heirs[0], wiring, edit cut)
+  expect_to_settle(edit simulator, wiring, cut)
 
   // Each of these is lost while the rumor of the one before may still be going round.
   for id in heirs[1..4] {
-    _ = simulator.wait(rng.below(count))
+    _ = wait(edit simulator, rng.below(count))
     simulator.restart(heirs[rng.below(count)])
-    simulator.cut_off(id, wiring, edit cut)
+    cut_off(edit simulator, id, wiring, edit cut)
   }
 
-  simulator.expect_to_settle(wiring, cut)
+  expect_to_settle(edit simulator, wiring, cut)
 
   for at in cut { simulator.set_cable(wiring.cables[at].b, true) }
-  simulator.expect_to_settle(wiring, Set())
+  expect_to_settle(edit simulator, wiring, Set())
 }
 
 type MeshSize = Int where 15 <= it <= 60
@@ -480,10 +414,10 @@ test "frames are lost after a cut, and then go the new way and not the learned o
   var simulator = settled(ring(4))
   _ = simulator.send(4, 2)
   simulator.set_cable(end(1, 2), false)
-  _ = simulator.wait(10)
+  _ = wait(edit simulator, 10)
   expect not simulator.send(2, 4).has_arrived
 
-  _ = simulator.settle()
+  _ = settle(edit simulator)
   expect simulator.snapshot().switches.all(switch => switch.addresses.is_empty())
   expect simulator.send(2, 4) == arrived_over(2)
 }
@@ -491,7 +425,7 @@ test "frames are lost after a cut, and then go the new way and not the learned o
 test "a learning port notes an address, but passes nothing on" {
   var simulator = settled(ring(4))
   simulator.set_cable(end(1, 2), false)
-  _ = simulator.wait(20)
+  _ = wait(edit simulator, 20)
   expect not simulator.send(4, 2).has_arrived
   expect simulator.snapshot().switches[2].addresses.map(address => address.computer) == [4]
 }
@@ -499,7 +433,7 @@ test "a learning port notes an address, but passes nothing on" {
 test "addresses last while the tree does, and a restart clears them" {
   var simulator = settled(ring(4))
   _ = simulator.send(4, 2)
-  _ = simulator.settle()
+  _ = settle(edit simulator)
   expect simulator.snapshot().switches[0].addresses.size == 1
   simulator.restart(1)
   expect simulator.snapshot().switches[0].addresses.is_empty()
@@ -517,9 +451,9 @@ test "addresses are forgotten when a port stops forwarding, and again when one s
 
   simulator.set_cable(end(2, 2), true)
   _ = simulator.send(1, 2)
-  _ = simulator.wait(30)
+  _ = wait(edit simulator, 30)
   expect simulator.knows_addresses()
-  _ = simulator.wait(1)
+  _ = wait(edit simulator, 1)
   expect not simulator.knows_addresses()
 }
 
@@ -540,12 +474,12 @@ test "a port that's blocked while it's learning takes just its own addresses wit
   wiring.cables.push(cable(end(5, 1), end(3, 3)))
   var simulator = settled(wiring)
   simulator.set_cable(end(0, 1), false)
-  _ = simulator.wait(20)
+  _ = wait(edit simulator, 20)
   for (from, to) in [(1, 0), (4, 0), (5, 3)] { _ = simulator.send(from, to) }
   expect simulator.snapshot().switches[3].addresses.map(address => (address.computer, address.port))
     == [(1, 1), (4, 1), (5, 3)]
 
-  _ = simulator.settle()
+  _ = settle(edit simulator)
   expect simulator.snapshot().switches.map(switch => switch.addresses.map(one => one.computer))
     == [[], [4], [1, 4], [5], [1], [1, 4]]
 }
@@ -569,15 +503,15 @@ test "whichever second frames are sent in, a settled network's addresses all lea
 
   for second in 0..60 {
     var simulator = settled(wiring, timers), cut = Set<Int>()
-    simulator.cut_off(root, wiring, edit cut)
+    cut_off(edit simulator, root, wiring, edit cut)
     match next_event {
-      some(event) => simulator.undergo(event, wiring, edit cut)
-      none => simulator.settle_and_check(wiring, cut)
+      some(event) => undergo(edit simulator, event, wiring, edit cut)
+      none => settle_and_check(edit simulator, wiring, cut)
     }
 
-    _ = simulator.wait(second)
+    _ = wait(edit simulator, second)
     for from in wiring.switches { _ = simulator.send(from, root) }
-    simulator.settle_and_check(wiring, cut)
+    settle_and_check(edit simulator, wiring, cut)
   }
 }
 
@@ -601,7 +535,7 @@ test "switches learn, find and forget addresses as plain lists do, in the same o
 
     expect simulator.snapshot() == network
     if rng.chance(0.7) {
-      _ = simulator.wait(1)
+      _ = wait(edit simulator, 1)
     } else {
       // It's usually a cable that isn't in the tree, since those change without clearing
       // everything.
