@@ -10,7 +10,7 @@ test "a spare link that forwards is a loop" {
   expect first_fault(network) == :has_loop(end(3, 2), end(4, 1))
 }
 
-test "so is a second cable between two switches, or one from a switch to itself" {
+test "a parallel cable that forwards is a loop, and so is one from a switch to itself" {
   var wiring = chain(2)
   far = end(each(1, 2), 9)
   wiring.cables.push(cable(end(1, 8), far))

@@ -50,7 +50,7 @@ const one_at_a_time = """
 
   """
 
-test "it tells the old network's story, and replaces one switch at a time" with scenarios {
+test "the command tells the old network's story, and replaces one switch at a time" with scenarios {
   with_tool(() => {
     expect run_command("square.net") == CommandResult { stdout: square_story + one_at_a_time }
   })

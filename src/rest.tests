@@ -18,7 +18,7 @@ test "a port that's still waiting is named, even on a spare link" {
   expect first_lapse(network) == :is_restless(end(4, 1))
 }
 
-test "so is a blocked port that's still listening or learning" {
+test "a blocked port that's still listening or learning is named" {
   var network = settled_network(ring(4))
   network.switches[2].ports[1].state = each(:listening, :learning)
   expect first_lapse(network) == :is_restless(end(3, 2))

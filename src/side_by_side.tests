@@ -49,7 +49,7 @@ test "a breach in the old network fails, even if every mix is sound and has the 
     """)
 }
 
-test "so does an old network that never settles" {
+test "an old network that never settles fails the run" {
   Simulators.run.answer_next(:ok(none))
   found = run(scenario.parse(pair), [], election.elect)
   expect not found.has_passed and found.text.starts_with("Step 1, power on: never settled\n")
