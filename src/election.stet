@@ -24,6 +24,9 @@ pub type Role =
 // `roles` is in the order of the ports.
 pub data Decision { root: SwitchId, cost: Int, roles: List<Role> }
 
+// How the new switches decide: by `elect`, or by something that stands in for it.
+pub type Decide = nonblocking fn(SwitchId, List<PortView>) -> Decision
+
 // A way to a root. Offers compare field by field and the lower wins, so the last three fields are
 // the tie-breakers, in order.
 pub data Offer { root: SwitchId, cost: Int, sender: Int, sender_port: Int, port: Int }

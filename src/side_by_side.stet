@@ -1,6 +1,6 @@
 // Plays a scenario on the old network and on each mix, and reports how they compare.
 import ./compare { Breach, Difference }
-import ./election { Decision, PortView, SwitchId }
+import ./election { Decide }
 import ./explain
 import ./lineup { Mix }
 import ./report
@@ -38,12 +38,7 @@ spec fn is_clean(olds: [Outcome], outcomes: [Outcome], has_mistake: Bool) -> Boo
 }
 
 // `has_mistake` says that `decide` is meant to break the election's rules.
-pub fn run(
-  lesson: Scenario,
-  mixes: [Mix],
-  decide: nonblocking fn(SwitchId, List<PortView>) -> Decision,
-  has_mistake: Bool = false,
-) -> Findings {
+pub fn run(lesson: Scenario, mixes: [Mix], decide: Decide, has_mistake: Bool = false) -> Findings {
   claim every mix in mixes {
     any trial.play(_, replaced, _) returned _ { replaced == mix.replaced }
   }

@@ -1,10 +1,11 @@
 import random
+import ./election { Decision, SwitchId }
 import ./helpers { chain, mesh, scenario_text, settled_network }
 import ./mistakes { Mistake }
 
 const pair = "switch 1 2\ncable 1:1 2:1"
 
-fn findings(decide: nonblocking fn(SwitchId, List<PortView>) -> Decision) -> Findings {
+fn findings(decide: Decide) -> Findings {
   run(scenario.parse(pair), lineup.mixes([1, 2], []), decide)
 }
 

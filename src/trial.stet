@@ -1,5 +1,5 @@
 // Plays a scenario on the simulator.
-import ./election { Decision, PortView, SwitchId }
+import ./election { Decide, SwitchId }
 import ./network { Delivery, Network }
 import ./scenario { Event, Scenario, Step }
 import ./simulator { Simulator }
@@ -21,11 +21,7 @@ pub fn power_on(scenario: Scenario, replaced: [SwitchId]) -> Simulator {
 }
 
 // Returns the frame, if the event sends one.
-pub fn play_event(
-  edit simulator: Simulator,
-  event: Event,
-  decide: nonblocking fn(SwitchId, List<PortView>) -> Decision,
-) -> Frame? {
+pub fn play_event(edit simulator: Simulator, event: Event, decide: Decide) -> Frame? {
   match event {
     :cut(end) => simulator.set_cable(end, false)
     :repair(end) => simulator.set_cable(end, true)
@@ -38,11 +34,7 @@ pub fn play_event(
   none
 }
 
-pub fn play_step(
-  edit simulator: Simulator,
-  step: Step,
-  decide: nonblocking fn(SwitchId, List<PortView>) -> Decision,
-) -> Outcome {
+pub fn play_step(edit simulator: Simulator, step: Step, decide: Decide) -> Outcome {
   frames = step.events.filter_map(event => play_event(edit simulator, event, decide))
   seconds = simulator.run(simulator.settling_limit(), decide)
   Outcome { seconds, network: simulator.snapshot(), frames }
@@ -50,11 +42,7 @@ pub fn play_step(
 
 // Returns an outcome for each step. `decide` does the electing for the replaced switches, which
 // have to be in the scenario.
-pub fn play(
-  scenario: Scenario,
-  replaced: [SwitchId],
-  decide: nonblocking fn(SwitchId, List<PortView>) -> Decision,
-) -> List<Outcome> {
+pub fn play(scenario: Scenario, replaced: [SwitchId], decide: Decide) -> List<Outcome> {
   var simulator = power_on(scenario, replaced)
   scenario.steps.map(step => play_step(edit simulator, step, decide))
 }

@@ -1,6 +1,6 @@
 // Plays a scenario again, and watches some of its steps second by second. It uses simulators of its
 // own, so it can't affect the report.
-import ./election { Decision, PortView, SwitchId }
+import ./election { Decide, SwitchId }
 import ./lineup { Mix }
 import ./report
 import ./scenario { Scenario, Step }
@@ -16,7 +16,7 @@ fn watch_clock(
   edit watched: Timeline,
   from: Second,
   seconds: Size,
-  decide: nonblocking fn(SwitchId, List<PortView>) -> Decision,
+  decide: Decide,
 ) {
   var passed = 0
   while simulator.run_until_stir(seconds - passed, decide) is some(more) {
@@ -26,11 +26,7 @@ fn watch_clock(
 }
 
 // Leaves the simulator just as trial.play_step would.
-fn watch_step(
-  edit simulator: Simulator,
-  step: Step,
-  decide: nonblocking fn(SwitchId, List<PortView>) -> Decision,
-) -> Timeline {
+fn watch_step(edit simulator: Simulator, step: Step, decide: Decide) -> Timeline {
   var watched = Timeline.new(simulator.snapshot()), now: Second = 0
   if step.events.is_empty() { watched.record(now, :power_on, watched.start) }
   for event in step.events {
@@ -48,12 +44,7 @@ fn watch_step(
 }
 
 // Returns the timelines of the steps with these numbers, which have to be in the lesson.
-pub fn run(
-  lesson: Scenario,
-  mix: Mix,
-  numbers: [Int],
-  decide: nonblocking fn(SwitchId, List<PortView>) -> Decision,
-) -> Text {
+pub fn run(lesson: Scenario, mix: Mix, numbers: [Int], decide: Decide) -> Text {
   // The watched network has the lesson's timers, and so does the old one that it's compared with.
   claim before Simulators.power_on(_, timers) { timers == lesson.timers }
 

@@ -1,5 +1,6 @@
 // Compares the timelines with a slow model, which keeps the network of every second, quiet or not.
 import ./drawn_events { DrawnEvent, step_text }
+import ./election { Decision, PortView }
 import ./helpers { DrawnCable, SmallId, drawn_wiring, scenario_text }
 import ./mistakes { Mistake }
 import ./network { Network, Place, Timers }
@@ -79,11 +80,7 @@ fn span_text(seconds: [Bool]) -> Text {
 type Film { text: Text, seconds: List<Network> }
 
 // Returns false if the network had settled.
-fn Film.tick(
-  edit self,
-  edit simulator: Simulator,
-  decide: nonblocking fn(SwitchId, List<PortView>) -> Decision,
-) -> Bool {
+fn Film.tick(edit self, edit simulator: Simulator, decide: Decide) -> Bool {
   before = simulator.snapshot()
   has_changed = simulator.run(1, decide) is none
   after = simulator.snapshot()
@@ -93,11 +90,7 @@ fn Film.tick(
   has_changed
 }
 
-fn film_step(
-  edit simulator: Simulator,
-  step: Step,
-  decide: nonblocking fn(SwitchId, List<PortView>) -> Decision,
-) -> Film {
+fn film_step(edit simulator: Simulator, step: Step, decide: Decide) -> Film {
   var film = Film { text: "", seconds: [simulator.snapshot()] }
   if step.events.is_empty() { film.text.add("  0 s, power on\n") }
   for event in step.events {
@@ -138,12 +131,7 @@ fn parting_text(olds: [Network], others: [Network]) -> Text {
 }
 
 // Returns the timelines, once it has compared them with the model's.
-fn checked_run(
-  input: Str,
-  replaced: [SwitchId],
-  numbers: [Int],
-  decide: nonblocking fn(SwitchId, List<PortView>) -> Decision,
-) -> Text {
+fn checked_run(input: Str, replaced: [SwitchId], numbers: [Int], decide: Decide) -> Text {
   lesson = scenario.parse(input)
   outcomes = trial.play(lesson, replaced, decide)
   var text = "", mixed = trial.power_on(lesson, replaced), all_old = trial.power_on(lesson, [])
