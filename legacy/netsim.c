@@ -153,7 +153,7 @@ static void set_state(struct sim *sim, struct port *p, enum port_state state)
         frames_forget_port(p);
     p->state = state;
     p->timer = sim->forward_delay;
-    sim->has_stirred = 1;
+    sim->has_visible_change = 1;
 }
 
 /* A port stops forwarding at once, but only starts after listening and learning. Returns whether
@@ -214,7 +214,7 @@ static int tick(struct sim *sim, decide_fn *decide, void *context)
             else
                 stp_decide(b);
             b->has_news = 0;
-            changed = sim->has_stirred = 1;
+            changed = sim->has_visible_change = 1;
         }
         for (i = 0; i < b->port_count; i++)
             changed |= advance_state(sim, &b->ports[i]);
@@ -223,25 +223,23 @@ static int tick(struct sim *sim, decide_fn *decide, void *context)
     return changed;
 }
 
-int64_t sim_run(struct sim *sim, int64_t max_seconds, decide_fn *decide, void *context)
+int64_t sim_run_until(struct sim *sim, enum goal goal, int64_t max_seconds,
+                      decide_fn *decide, void *context)
 {
     int64_t seconds;
 
-    for (seconds = 0; seconds < max_seconds; seconds++)
-        if (!tick(sim, decide, context))
-            return seconds;
-    return -1;
-}
+    sim->has_visible_change = 0;
+    for (seconds = 0; seconds < max_seconds; seconds++) {
+        int has_settled = !tick(sim, decide, context);
 
-/* A hello that comes or goes is news, so its switch decides in that same second. */
-int64_t sim_run_until_stir(struct sim *sim, int64_t max_seconds, decide_fn *decide, void *context)
-{
-    int64_t seconds;
+        /* Once the network has settled, there's no change left to wait for. */
+        if (has_settled)
+            return goal == GOAL_SETTLED ? seconds : -1;
 
-    sim->has_stirred = 0;
-    for (seconds = 1; seconds <= max_seconds && sim_run(sim, 1, decide, context) < 0; seconds++)
-        if (sim->has_stirred)
-            return seconds;
+        /* This also catches a hello that came or went, since its switch decides in that second. */
+        if (goal == GOAL_VISIBLE_CHANGE && sim->has_visible_change)
+            return seconds + 1;
+    }
     return -1;
 }
 

@@ -65,7 +65,7 @@ struct sim {
     int64_t max_age;
     int forward_delay;
     int has_addresses; /* whether any switch may have learned one */
-    int has_stirred; /* whether a switch has decided, or a port's state was set */
+    int has_visible_change; /* whether a switch has decided in this run, or a port's state was set */
 };
 
 struct cable_end {
@@ -84,6 +84,12 @@ struct delivery {
     int64_t cables; /* how many times it crossed a cable */
 };
 
+/* Where to stop the clock. */
+enum goal {
+    GOAL_SETTLED,       /* nothing changes in the next second, and so nothing ever would */
+    GOAL_VISIBLE_CHANGE /* more than ages and timers may have changed in the last second */
+};
+
 /* Does the job of stp_decide for a replaced switch. */
 typedef void decide_fn(struct bridge *bridge, void *context);
 
@@ -99,13 +105,11 @@ void *sim_calloc(size_t count, size_t size); /* aborts if memory runs out */
 struct bridge *sim_find_bridge(const struct sim *sim, int64_t id);
 struct port *sim_find_port(const struct sim *sim, struct cable_end end);
 
-/* Runs the clock until a second passes in which nothing changes, after which nothing ever would.
- * Returns the seconds before that one, or -1 if it didn't come within max_seconds. */
-int64_t sim_run(struct sim *sim, int64_t max_seconds, decide_fn *decide, void *context);
-
-/* Runs the clock through the next second in which more than ages and timers may have changed.
- * Returns the seconds that it ran, or -1 if the network settled or max_seconds passed first. */
-int64_t sim_run_until_stir(struct sim *sim, int64_t max_seconds, decide_fn *decide, void *context);
+/* Runs the clock until the goal. Returns how many seconds that took, or -1 if it wasn't seen within
+ * max_seconds. It takes one more second to see that a network has settled. That one isn't in the
+ * result, but it has to be within max_seconds. */
+int64_t sim_run_until(struct sim *sim, enum goal goal, int64_t max_seconds,
+                      decide_fn *decide, void *context);
 
 /* Cuts or repairs a port's cable. Both ends notice at once. */
 void sim_set_cable(struct sim *sim, struct port *port, int is_up);

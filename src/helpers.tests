@@ -84,7 +84,7 @@ pub fn scenario_text(wiring: Wiring) -> Text {
 // Returns the network as its old switches leave it.
 pub fn settled_network(wiring: Wiring) -> Network {
   var simulator = Simulator.power_on(wiring, Timers {})
-  expect simulator.run(simulator.settling_limit(), election.elect) is not none
+  expect simulator.run_until(:settled, simulator.settling_limit(), election.elect) is not none
   simulator.snapshot()
 }
 

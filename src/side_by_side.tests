@@ -51,7 +51,7 @@ test "a breach in the old network fails, even if every mix is sound and has the 
 }
 
 test "an old network that never settles fails the run" {
-  Simulators.run.answer_next(:ok(none))
+  Simulators.run_until.answer_next(:ok(none))
   found = run(scenario.parse(pair), [], election.elect)
   expect not found.has_passed and found.text.starts_with("Step 1, power on: never settled\n")
   expect found.text.ends_with("With all old: step 1 never settles\n")

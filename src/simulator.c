@@ -11,6 +11,8 @@ _Static_assert(Role_root == (int)ROLE_ROOT && Role_designated == (int)ROLE_DESIG
 _Static_assert(State_blocking == (int)STATE_BLOCKING && State_listening == (int)STATE_LISTENING &&
                State_learning == (int)STATE_LEARNING && State_forwarding == (int)STATE_FORWARDING,
                "states differ");
+_Static_assert(Goal_settled == (int)GOAL_SETTLED && Goal_visible_change == (int)GOAL_VISIBLE_CHANGE,
+               "goals differ");
 
 static struct sim *sim_of(Simulator *self) { return (struct sim *)self; }
 
@@ -89,25 +91,13 @@ static void obey(struct bridge *bridge, Decision decision) {
 
 static void ask_stet(struct bridge *bridge, void *decide) {
   PortView *views = views_of(bridge);
-  obey(bridge, call_SimulatorRunDecide(decide, bridge->id, (PortViewList){views, bridge->port_count}));
+  obey(bridge, call_SimulatorRunUntilDecide(decide, bridge->id, (PortViewList){views, bridge->port_count}));
   free(views);
 }
 
-static IntOrNone simulator_Simulator_run(Simulator *self, int64_t max_seconds, SimulatorRunDecide *decide) {
-  int64_t seconds = sim_run(sim_of(self), max_seconds, ask_stet, decide);
-  return (IntOrNone){.is_some = seconds >= 0, .value = seconds};
-}
-
-// Each operation's callback has a type of its own.
-static void ask_stet_until_stir(struct bridge *bridge, void *decide) {
-  PortView *views = views_of(bridge);
-  obey(bridge, call_SimulatorRunUntilStirDecide(decide, bridge->id, (PortViewList){views, bridge->port_count}));
-  free(views);
-}
-
-static IntOrNone simulator_Simulator_run_until_stir(Simulator *self, int64_t max_seconds,
-                                                    SimulatorRunUntilStirDecide *decide) {
-  int64_t seconds = sim_run_until_stir(sim_of(self), max_seconds, ask_stet_until_stir, decide);
+static IntOrNone simulator_Simulator_run_until(Simulator *self, Goal goal, int64_t max_seconds,
+                                               SimulatorRunUntilDecide *decide) {
+  int64_t seconds = sim_run_until(sim_of(self), (enum goal)goal, max_seconds, ask_stet, decide);
   return (IntOrNone){.is_some = seconds >= 0, .value = seconds};
 }
 

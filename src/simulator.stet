@@ -5,23 +5,22 @@ import ./network { Delivery, End, Network, Timers, Wiring }
 
 pub foreign type Simulator
 
+// Where to stop the clock.
+pub type Goal =
+  | settled         // nothing changes in the next second, and so nothing ever would
+  | visible_change  // the snapshot may have changed in the last second
+
 pub port Simulators {
   // Fails if a switch or a port is used twice, or a cable ends at no switch.
   Simulator.power_on(wiring: Wiring, timers: Timers) -> Simulator fails glue.LibraryError
 
-  // Runs until the network has settled, and returns how many seconds that took. Returns none if
-  // it's still changing after `max_seconds`. Whenever a replaced switch has news on its ports, it
-  // asks `decide`, which has to give each of them a role.
-  Simulator.run(
+  // Runs the clock until the goal, and returns how many seconds that took. Returns none if it
+  // wasn't seen within `max_seconds`. Whenever a replaced switch has news on its ports, it asks
+  // `decide`, which has to give each of them a role. That's an election.Decide, but a foreign
+  // operation has to spell the type out.
+  Simulator.run_until(
     edit self,
-    max_seconds: Size,
-    decide: nonblocking fn(SwitchId, List<PortView>) -> Decision,
-  ) -> Size?
-
-  // Like `run`, but stops after the next second in which the snapshot may have changed, and returns
-  // how many seconds it ran. Returns none if the network settles or `max_seconds` pass first.
-  Simulator.run_until_stir(
-    edit self,
+    goal: Goal,
     max_seconds: Size,
     decide: nonblocking fn(SwitchId, List<PortView>) -> Decision,
   ) -> Size?

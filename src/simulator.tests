@@ -35,7 +35,11 @@ fn wait_and_note_states(
   delay: Size,
 ) {
   for _ in 0..seconds {
-    if simulator.run(1, (id, ports) => mistakes.elect(mistake, id, ports)) is not none { break }
+    if simulator.run_until(:settled, 1, (id, ports) => mistakes.elect(mistake, id, ports))
+        is not none {
+      break
+    }
+
     note_states(edit histories, simulator.snapshot(), delay)
   }
 }
@@ -57,7 +61,7 @@ test "the clock can stop at just the seconds in which more than ages and timers 
   limits: List<Size> = [0, 99, 99, 13, 1, 99, 99, Size.largest()]
 
   // It stops after seconds 1, 2, 16, 22 and 31.
-  expect limits.map(limit => simulator.run_until_stir(limit, election.elect))
+  expect limits.map(limit => simulator.run_until(:visible_change, limit, election.elect))
     == [none, 1, 1, none, 1, 6, 9, none]
 }
 

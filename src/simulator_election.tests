@@ -149,7 +149,7 @@ test "repairing a whole cable changes nothing, and nor does cutting a cut one" {
 test "only the replaced switches ask, and their answers are obeyed" {
   var simulator = Simulator.power_on(chain(3), Timers {}), askers = Set<Int>()
   simulator.replace_election(2)
-  seconds = simulator.run(100, (id, ports) => {
+  seconds = simulator.run_until(:settled, 100, (id, ports) => {
     askers.add(id)
     Decision { root: 77, cost: 5, roles: ports.map(_ => election.Role.blocked) }
   })

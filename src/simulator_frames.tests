@@ -107,7 +107,7 @@ test "a frame is flooded only as far as a switch that has learned its address" {
 test "where no port is blocked, a frame reaches a switch twice, and still comes to an end" {
   var simulator = Simulator.power_on(ring(4), Timers {})
   for id in 1..=4 { simulator.replace_election(id) }
-  _ = simulator.run(100, (id, ports) => mistakes.elect(:never_block, id, ports))
+  _ = simulator.run_until(:settled, 100, (id, ports) => mistakes.elect(:never_block, id, ports))
   expect simulator.send(1, 3) == Delivery { has_arrived: true, has_looped: true, cables: 4 }
 }
 

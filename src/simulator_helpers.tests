@@ -7,7 +7,7 @@ import ./simulator { Simulator }
 import ./trial
 
 pub fn wait(edit simulator: Simulator, seconds: Size) -> Size? {
-  simulator.run(seconds, election.elect)
+  simulator.run_until(:settled, seconds, election.elect)
 }
 
 pub fn settle(edit simulator: Simulator) -> Size {

@@ -28,7 +28,7 @@ pub fn play_event(edit simulator: Simulator, event: Event, decide: Decide) -> Fr
     :restart(id) => simulator.restart(id)
     :send(from, to) => return Frame { from, to, delivery: simulator.send(from, to) }
     // If the network settles sooner, the rest of the wait would change nothing.
-    :wait(seconds) => _ = simulator.run(seconds, decide)
+    :wait(seconds) => _ = simulator.run_until(:settled, seconds, decide)
   }
 
   none
@@ -36,7 +36,7 @@ pub fn play_event(edit simulator: Simulator, event: Event, decide: Decide) -> Fr
 
 pub fn play_step(edit simulator: Simulator, step: Step, decide: Decide) -> Outcome {
   frames = step.events.filter_map(event => play_event(edit simulator, event, decide))
-  seconds = simulator.run(simulator.settling_limit(), decide)
+  seconds = simulator.run_until(:settled, simulator.settling_limit(), decide)
   Outcome { seconds, network: simulator.snapshot(), frames }
 }
 

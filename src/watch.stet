@@ -19,7 +19,7 @@ fn watch_clock(
   decide: Decide,
 ) {
   var passed = 0
-  while simulator.run_until_stir(seconds - passed, decide) is some(more) {
+  while simulator.run_until(:visible_change, seconds - passed, decide) is some(more) {
     passed += more
     watched.record(from + passed, :tick, simulator.snapshot())
   }

@@ -82,7 +82,7 @@ type Film { text: Text, seconds: List<Network> }
 // Returns false if the network had settled.
 fn Film.tick(edit self, edit simulator: Simulator, decide: Decide) -> Bool {
   before = simulator.snapshot()
-  has_changed = simulator.run(1, decide) is none
+  has_changed = simulator.run_until(:settled, 1, decide) is none
   after = simulator.snapshot()
   lines = listing(before, after, true)
   if not lines.is_empty() { @text.add("  {@seconds.size} s\n{lines}") }
