@@ -21,15 +21,20 @@ pub Event is Shown {
   }
 }
 
-// The events of one line, after which the network is left to settle.
-pub data Step { events: List<Event> }
+// The network is left to settle after each step.
+pub type Step =
+  | power_on
+  | events(List<Event>)  // those of one line
 
 pub fn Step.title(self) -> Text {
-  if @events.is_empty() { "power on" } else { @events.map(event => "{event}").join(", ") }
+  match self {
+    :power_on => "power on"
+    :events(events) => events.map(event => "{event}").join(", ")
+  }
 }
 
 // Only `parse` makes one, so every switch and port that it names exists, and none is used twice.
-// The first step has no events, and stands for turning the network on.
+// Its first step is power on, and no other is.
 pub type Scenario {
   pub readonly wiring: Wiring,
   pub readonly timers: Timers,
@@ -140,7 +145,7 @@ fn Parser.add_line(edit self, line: Str) {
     else => {
       var events = List<Event>()
       for text in line.split(',') { events.push(@event(text)) }
-      @steps.push(Step { events })
+      @steps.push(:events(events))
     }
   }
 }
@@ -161,6 +166,6 @@ pub fn parse(text: Str) -> Scenario {
       max_age: parser.max_age else usual.max_age,
       forward_delay: parser.forward_delay else usual.forward_delay,
     },
-    steps: [Step { events: [] }] + parser.steps,
+    steps: [Step.power_on] + parser.steps,
   }
 }

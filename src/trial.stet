@@ -35,7 +35,11 @@ pub fn play_event(edit simulator: Simulator, event: Event, decide: Decide) -> Fr
 }
 
 pub fn play_step(edit simulator: Simulator, step: Step, decide: Decide) -> Outcome {
-  frames = step.events.filter_map(event => play_event(edit simulator, event, decide))
+  frames: List<Frame> = match step {
+    :power_on => []
+    :events(events) => events.filter_map(event => play_event(edit simulator, event, decide))
+  }
+
   seconds = simulator.run_until(:settled, simulator.settling_limit(), decide)
   Outcome { seconds, network: simulator.snapshot(), frames }
 }

@@ -28,14 +28,16 @@ fn watch_clock(
 // Leaves the simulator just as trial.play_step would.
 fn watch_step(edit simulator: Simulator, step: Step, decide: Decide) -> Timeline {
   var watched = Timeline.new(simulator.snapshot()), now: Second = 0
-  if step.events.is_empty() { watched.record(now, :power_on, watched.start) }
-  for event in step.events {
-    if event is :wait(seconds) {
-      watch_clock(edit simulator, edit watched, now, seconds, decide)
-      now += seconds
-    } else {
-      frame = trial.play_event(edit simulator, event, decide)
-      watched.record(now, :event(event, frame), simulator.snapshot())
+  match step {
+    :power_on => watched.record(now, :power_on, watched.start)
+    :events(events) => for event in events {
+      if event is :wait(seconds) {
+        watch_clock(edit simulator, edit watched, now, seconds, decide)
+        now += seconds
+      } else {
+        frame = trial.play_event(edit simulator, event, decide)
+        watched.record(now, :event(event, frame), simulator.snapshot())
+      }
     }
   }
 

@@ -92,21 +92,23 @@ fn Film.tick(edit self, edit simulator: Simulator, decide: Decide) -> Bool {
 
 fn film_step(edit simulator: Simulator, step: Step, decide: Decide) -> Film {
   var film = Film { text: "", seconds: [simulator.snapshot()] }
-  if step.events.is_empty() { film.text.add("  0 s, power on\n") }
-  for event in step.events {
-    if event is :wait(seconds) {
-      for _ in 0..seconds { _ = film.tick(edit simulator, decide) }
-      continue
-    }
+  match step {
+    :power_on => film.text.add("  0 s, power on\n")
+    :events(events) => for event in events {
+      if event is :wait(seconds) {
+        for _ in 0..seconds { _ = film.tick(edit simulator, decide) }
+        continue
+      }
 
-    now = film.seconds.size - 1
-    film.text.add("  {now} s, {event}\n")
-    if trial.play_event(edit simulator, event, decide) is some(frame) {
-      film.text.add("    {report.frame_line(frame)}\n")
-    }
+      now = film.seconds.size - 1
+      film.text.add("  {now} s, {event}\n")
+      if trial.play_event(edit simulator, event, decide) is some(frame) {
+        film.text.add("    {report.frame_line(frame)}\n")
+      }
 
-    film.text.add(listing(film.seconds[now], simulator.snapshot(), false))
-    film.seconds[now] = simulator.snapshot()
+      film.text.add(listing(film.seconds[now], simulator.snapshot(), false))
+      film.seconds[now] = simulator.snapshot()
+    }
   }
 
   for _ in 0..simulator.settling_limit() {
