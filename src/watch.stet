@@ -45,27 +45,35 @@ fn watch_step(edit simulator: Simulator, step: Step, decide: Decide) -> Timeline
   watched
 }
 
+// A network, after the first `played` steps of a scenario.
+type Playback { simulator: Simulator, played: Size = 0 }
+
+fn Playback.new(lesson: Scenario, replaced: [SwitchId]) -> Playback {
+  Playback { simulator: trial.power_on(lesson, replaced) }
+}
+
+// Plays on to the step at this position, and watches just that one. It can't go back.
+fn Playback.watch(edit self, steps: [Step], at: Size, decide: Decide) -> Timeline {
+  for step in steps[@played..at] { _ = trial.play_step(edit @simulator, step, decide) }
+  @played = at + 1
+  watch_step(edit @simulator, steps[at], decide)
+}
+
 // Returns the timelines of the steps with these numbers, which have to be in the lesson.
 pub fn run(lesson: Scenario, mix: Mix, numbers: [Int], decide: Decide) -> Text {
   // The watched network has the lesson's timers, and so does the old one that it's compared with.
   claim before Simulators.power_on(_, timers) { timers == lesson.timers }
 
-  last = numbers.max() else return ""
-  chosen = Set.of(numbers)
-  var text = "", simulator = trial.power_on(lesson, mix.replaced)
-  var all_old: Simulator? = if mix.replaced.is_empty() { none } else { trial.power_on(lesson, []) }
-  for at, step in lesson.steps[..last] {
-    if not chosen.has(at + 1) {
-      _ = trial.play_step(edit simulator, step, decide)
-      if edit all_old is some(other) { _ = trial.play_step(edit other, step, decide) }
-      continue
-    }
-
-    watched = watch_step(edit simulator, step, decide)
-    text.add("\nStep {at + 1} with {mix.name}, second by second:\n")
+  if numbers.is_empty() { return "" }
+  var text = "", playback = Playback.new(lesson, mix.replaced)
+  var all_old: Playback? = if mix.replaced.is_empty() { none } else { Playback.new(lesson, []) }
+  for number in Set.of(numbers).keys().sorted() {
+    watched = playback.watch(lesson.steps, number - 1, decide)
+    text.add("\nStep {number} with {mix.name}, second by second:\n")
     text.add(report.second_by_second(watched))
-    if edit all_old is some(other) {
-      text.add(report.difference_line(watch_step(edit other, step, decide), watched))
+    if edit all_old is some(old_playback) {
+      old_timeline = old_playback.watch(lesson.steps, number - 1, decide)
+      text.add(report.difference_line(old_timeline, watched))
     }
   }
 
