@@ -1,7 +1,7 @@
 // A proof that the rules leave no choice: a network can be at rest in only one way, whichever
 // election each switch runs. Nothing here runs.
 import ./network { Network, Place, Port }
-import ./rest { is_settled }
+import ./rest { is_at_rest }
 import ./shape { has_port, is_well_formed, port_at }
 import ./spanning_tree
 
@@ -21,7 +21,7 @@ pub spec fn are_wired_alike(a: Network, b: Network) -> Bool {
 }
 
 proof fn no_neighbor_offers_less(network: Network, place: Place) {
-  require is_settled(network), has_port(network, place), port_at(network, place).view.is_up
+  require is_at_rest(network), has_port(network, place), port_at(network, place).view.is_up
 
   spec port = port_at(network, place)
   claim has_port(network, port.far)
@@ -33,7 +33,7 @@ proof fn no_neighbor_offers_less(network: Network, place: Place) {
 
 // By induction on the way up in `a`, which `b` could have taken too.
 proof fn neither_is_nearer(a: Network, b: Network, at: Size) {
-  require is_settled(a), is_settled(b), are_wired_alike(a, b), at < a.switches.size
+  require is_at_rest(a), is_at_rest(b), are_wired_alike(a, b), at < a.switches.size
   decreases a.switches[at].cost
 
   claim (b.switches[at].root, b.switches[at].cost) <= (a.switches[at].root, a.switches[at].cost)
@@ -54,7 +54,7 @@ spec fn are_as_near(a: Network, b: Network) -> Bool {
 
 // Of a cable's two ends, the one with the better hello is designated, and the other hears it.
 proof fn the_same_is_heard(a: Network, b: Network, place: Place) {
-  require is_settled(a), is_settled(b), are_as_near(a, b), has_port(a, place)
+  require is_at_rest(a), is_at_rest(b), are_as_near(a, b), has_port(a, place)
 
   claim has_port(b, place) and port_at(a, place).view == port_at(b, place).view
 
@@ -66,8 +66,8 @@ proof fn the_same_is_heard(a: Network, b: Network, place: Place) {
 
 // **Two networks that are wired alike, and at rest, have the same roots, costs, roles and states,**
 // and so the same forwarding links. That includes every tie.
-pub proof fn they_settle_alike(a: Network, b: Network, switch_at: Size) {
-  require is_settled(a), is_settled(b), is_well_formed(a), are_wired_alike(a, b)
+pub proof fn they_rest_alike(a: Network, b: Network, switch_at: Size) {
+  require is_at_rest(a), is_at_rest(b), is_well_formed(a), are_wired_alike(a, b)
   require switch_at < a.switches.size
 
   spec ours = a.switches[switch_at]

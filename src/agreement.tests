@@ -9,7 +9,7 @@ test "networks are wired alike whatever their switches decide, but not if a cabl
   other.switches[2].ports[0].role = :blocked
   other.switches[2].ports[0].state = :blocking
   other.switches[2].ports[0].view.heard = none
-  claim is_settled(network) and are_wired_alike(network, other)
+  claim is_at_rest(network) and are_wired_alike(network, other)
 
   other.switches[2].ports[0].view.cable_cost = 2
   claim not are_wired_alike(network, other)

@@ -98,7 +98,7 @@ pub Breach is Shown {
 pub spec fn keeps_the_rules(outcome: Outcome, has_mistake: Bool) -> Bool {
   outcome.seconds is not none
     and walks.is_sound_tree(outcome.network)
-    and (has_mistake or rest.is_settled(outcome.network))
+    and (has_mistake or rest.is_at_rest(outcome.network))
 }
 
 // Switches that make a mistake on purpose break the election's rules, so with `has_mistake` a sound

@@ -5,7 +5,13 @@ import ./shape { has_port, port_at }
 
 // The port's cable has two ends, which agree on whether it's cut. The port holds just what the far
 // end is sending, and has finished waiting to forward.
-pub spec fn is_at_rest(network: Network, switch_at: Int, at: Int, id: Int, port: Port) -> Bool {
+pub spec fn is_port_at_rest(
+  network: Network,
+  switch_at: Int,
+  at: Int,
+  id: Int,
+  port: Port,
+) -> Bool {
   if not has_port(network, port.far) { return false }
   neighbor = network.switches[port.far.switch_at]
   far = port_at(network, port.far)
@@ -29,11 +35,14 @@ pub spec fn is_obedient(switch: Switch) -> Bool {
   obeys_rules(switch.id, views, switch.root, switch.cost, switch.ports.map(port => port.role))
 }
 
-// What the proofs in spanning_tree.stet assume.
-pub spec fn is_settled(network: Network) -> Bool {
+// What the proofs in spanning_tree.stet assume. It's more than having settled, which only means
+// that a second has passed without change.
+pub spec fn is_at_rest(network: Network) -> Bool {
   every switch_at, switch in network.switches {
     is_obedient(switch)
-      and (every at, port in switch.ports { is_at_rest(network, switch_at, at, switch.id, port) })
+      and (every at, port in switch.ports {
+        is_port_at_rest(network, switch_at, at, switch.id, port)
+      })
       and every other_at, other in network.switches {
         if other.id == switch.id { other_at == switch_at }
       }
@@ -81,7 +90,7 @@ fn has_come_to_rest(network: Network, port: Port) -> Bool {
 pub fn first_lapse(network: Network) -> Lapse? {
   require shape.check(network)
 
-  claim (result is none) == is_settled(network)
+  claim (result is none) == is_at_rest(network)
 
   for switch in network.switches {
     if not obeys(switch) { return :disobeys(switch.id) }

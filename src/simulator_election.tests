@@ -168,7 +168,7 @@ test "old and mixed networks keep in step and settle as the model does, whatever
   set_time_limit(120s)
   timers = each(Timers {}, tuned)
   rests = settle_in_step(drawn_wiring(drawn), replaced.map(id => id), steps, timers)
-  claim every network in rests { rest.is_settled(network) }
+  claim every network in rests { rest.is_at_rest(network) }
 }
 
 test "old and mixed networks keep in step with the dearest cables, and any identifiers and ports" (
@@ -179,7 +179,7 @@ test "old and mixed networks keep in step with the dearest cables, and any ident
   var rng = random.new(seed)
   wiring = mesh(edit rng, 8, reach: 4, costs: dear_costs)
   rests = settle_in_step(wiring, wiring.switches.filter(_ => rng.chance(0.5)), steps)
-  claim every network in rests { rest.is_settled(network) }
+  claim every network in rests { rest.is_at_rest(network) }
 }
 
 test "old and new switches take the cheaper path, whichever bit of its cost makes it so" {

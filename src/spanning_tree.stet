@@ -1,7 +1,7 @@
 // Proofs that the election's rules, which each switch follows alone, add up to a spanning tree in
-// any network that has settled. Nothing here runs. Switches are named by their positions.
+// any network that's at rest. Nothing here runs. Switches are named by their positions.
 import ./network { Network, Place }
-import ./rest { is_settled }
+import ./rest { is_at_rest }
 import ./shape { has_port, port_at }
 import ./walks {
   Walk, are_linked, is_sound_tree, is_lowest_in_reach, forwards, is_forwarding_walk, is_one_way,
@@ -10,7 +10,7 @@ import ./walks {
 
 // What the rules mean for one uncut cable.
 pub proof fn across_a_cable(network: Network, place: Place) {
-  require is_settled(network), has_port(network, place), port_at(network, place).view.is_up
+  require is_at_rest(network), has_port(network, place), port_at(network, place).view.is_up
 
   spec port = port_at(network, place)
   claim has_port(network, port.far)
@@ -26,7 +26,7 @@ pub proof fn across_a_cable(network: Network, place: Place) {
 
 // **Switches that can reach each other have the same root, and none of them is lower than it.**
 pub proof fn the_root_is_lowest(network: Network, from: Size, walk: [Place], to: Size) {
-  require is_settled(network), is_walk(network, from, walk, to)
+  require is_at_rest(network), is_walk(network, from, walk, to)
 
   claim from < network.switches.size and to < network.switches.size
   claim network.switches[from].root == network.switches[to].root
@@ -41,7 +41,7 @@ pub proof fn the_root_is_lowest(network: Network, from: Size, walk: [Place], to:
 
 // Returns the walk that follows root ports for as long as they lower the cost.
 spec fn way_up(network: Network, from: Size) -> [Place] {
-  require is_settled(network), from < network.switches.size
+  require is_at_rest(network), from < network.switches.size
   decreases network.switches[from].cost
 
   switch = network.switches[from]
@@ -60,7 +60,7 @@ spec fn position_of_root(network: Network, of: Size) -> Int {
 // **Forwarding links lead from every switch to its root,** which is therefore one that it can
 // reach.
 pub proof fn the_root_is_reached(network: Network, from: Size) {
-  require is_settled(network), from < network.switches.size
+  require is_at_rest(network), from < network.switches.size
   decreases network.switches[from].cost
 
   claim is_forwarding_walk(network, from, way_up(network, from), position_of_root(network, from))
@@ -74,7 +74,7 @@ pub proof fn the_root_is_reached(network: Network, from: Size) {
 
 // **Forwarding links join any two switches that uncut cables join,** as both ways up end together.
 pub proof fn all_are_joined(network: Network, from: Size, walk: [Place], to: Size) {
-  require is_settled(network), is_walk(network, from, walk, to)
+  require is_at_rest(network), is_walk(network, from, walk, to)
 
   claim from < network.switches.size and to < network.switches.size
   claim is_forwarding_walk(network, from, way_up(network, from), position_of_root(network, from))
@@ -89,7 +89,7 @@ pub proof fn all_are_joined(network: Network, from: Size, walk: [Place], to: Siz
 // root port that it came in by. So if it starts away, its cost only rises, and if it ends toward
 // the root, its cost has only fallen.
 proof fn up_then_down(network: Network, from: Size, walk: [Place], to: Size) {
-  require is_settled(network), is_forwarding_walk(network, from, walk, to)
+  require is_at_rest(network), is_forwarding_walk(network, from, walk, to)
   require is_one_way(network, walk), walk.size > 0
 
   claim from < network.switches.size and to < network.switches.size
@@ -109,7 +109,7 @@ proof fn up_then_down(network: Network, from: Size, walk: [Place], to: Size) {
 // **Forwarding links have no loop:** a walk along them never ends where it began. It would have to
 // leave by that switch's root port, and come back by the same one.
 pub proof fn there_is_no_loop(network: Network, from: Size, walk: [Place], to: Size) {
-  require is_settled(network), is_forwarding_walk(network, from, walk, to)
+  require is_at_rest(network), is_forwarding_walk(network, from, walk, to)
   require is_one_way(network, walk), walk.size > 0
 
   claim from != to
@@ -119,7 +119,7 @@ pub proof fn there_is_no_loop(network: Network, from: Size, walk: [Place], to: S
 }
 
 proof fn cabled_switches_are_linked(network: Network, from: Size, walk: [Place], to: Size) {
-  require is_settled(network), shape.is_well_formed(network), is_walk(network, from, walk, to)
+  require is_at_rest(network), shape.is_well_formed(network), is_walk(network, from, walk, to)
 
   claim are_linked(network, from, to)
 
@@ -129,7 +129,7 @@ proof fn cabled_switches_are_linked(network: Network, from: Size, walk: [Place],
 }
 
 proof fn the_root_is_lowest_in_reach(network: Network, from: Size) {
-  require is_settled(network), from < network.switches.size
+  require is_at_rest(network), from < network.switches.size
 
   claim is_lowest_in_reach(network, from, network.switches[from].root)
 
@@ -145,8 +145,8 @@ proof fn the_root_is_lowest_in_reach(network: Network, from: Size) {
 }
 
 // **All three together,** in the terms that audit.stet checks.
-pub proof fn a_settled_network_is_a_sound_tree(network: Network) {
-  require is_settled(network), shape.is_well_formed(network)
+pub proof fn a_network_at_rest_is_a_sound_tree(network: Network) {
+  require is_at_rest(network), shape.is_well_formed(network)
 
   claim is_sound_tree(network)
 
