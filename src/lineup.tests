@@ -14,13 +14,13 @@ test "chosen switches make one mix, in whatever order and however often they're 
 
 test "a chosen switch has to exist" { expect mixes([2, 5], [5, 3]) fails UnknownSwitch { id: 3 } }
 
-fn watched(chosen: [SwitchId], has_mistake: Bool) -> Mix {
+fn watched_mix(chosen: [SwitchId], has_mistake: Bool) -> Mix {
   to_watch(mixes([1, 2, 3], chosen), chosen, has_mistake)
 }
 
 test "the chosen mix is watched, or else all new if there's a mistake, or else all old" {
-  expect watched([3, 1], each(false, true)) == Mix { name: "1, 3 new", replaced: [1, 3] }
-  expect watched([3, 2, 1], false) == Mix { name: "all new", replaced: [1, 2, 3] }
-  expect watched([], true) == Mix { name: "all new", replaced: [1, 2, 3] }
-  expect watched([], false) == Mix { name: "all old", replaced: [] }
+  expect watched_mix([3, 1], each(false, true)) == Mix { name: "1, 3 new", replaced: [1, 3] }
+  expect watched_mix([3, 2, 1], false) == Mix { name: "all new", replaced: [1, 2, 3] }
+  expect watched_mix([], true) == Mix { name: "all new", replaced: [1, 2, 3] }
+  expect watched_mix([], false) == Mix { name: "all old", replaced: [] }
 }

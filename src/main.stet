@@ -14,14 +14,14 @@ import ./watch
 
 // Plays a scenario on old, mixed and new switches, and compares where they settle.
 data Options {
-  file: cli.File?,         // the scenario, or else standard input
-  chosen: List<SwitchId>,  // mix in just these new switches, and not one more at a time
-  mistake: Mistake?,       // have the new switches make this mistake
-  watched: List<Int>,      // after the report, show this step second by second
+  file: cli.File?,           // the scenario, or else standard input
+  chosen: List<SwitchId>,    // mix in just these new switches, and not one more at a time
+  mistake: Mistake?,         // have the new switches make this mistake
+  watched_steps: List<Int>,  // after the report, show this step second by second
 }
 
 Options is cli.Cli {
-  file as "FILE", chosen as "--new ID", mistake as "--mistake", watched as "--watch STEP"
+  file as "FILE", chosen as "--new ID", mistake as "--mistake", watched_steps as "--watch STEP"
 }
 
 type Failure { message: Text }
@@ -70,7 +70,7 @@ fn run(options: Options) -> u8 {
     fail Failure { message: "--new: there's no switch {e.id}" }
   }
 
-  if options.watched.first_where(step => step < 1 or step > lesson.steps.size) is some(step) {
+  if options.watched_steps.first_where(step => step < 1 or step > lesson.steps.size) is some(step) {
     fail Failure { message: "--watch: there's no step {step}" }
   }
 
@@ -84,7 +84,7 @@ fn run(options: Options) -> u8 {
   timelines = watch.run(
     lesson,
     lineup.to_watch(mixes, options.chosen, has_mistake),
-    options.watched,
+    options.watched_steps,
     (id, ports) => mistakes.elect(options.mistake, id, ports),
   )
   io.with_stdout(add => {

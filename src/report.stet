@@ -96,19 +96,19 @@ fn entry_lines(network: Network, entry: Entry) -> List<Text> {
   lines
 }
 
-pub fn second_by_second(watched: Timeline) -> Text {
+pub fn second_by_second(timeline: Timeline) -> Text {
   var text = ""
-  for entry in watched.entries {
+  for entry in timeline.entries {
     text.add("  {entry_title(entry)}\n")
-    for line in entry_lines(watched.start, entry) { text.add("    {line}\n") }
+    for line in entry_lines(timeline.start, entry) { text.add("    {line}\n") }
   }
 
-  text + "  split: {watched.splits}\n  loop: {watched.loops}\n"
+  text + "  split: {timeline.splits}\n  loop: {timeline.loops}\n"
 }
 
-pub fn difference_line(old_one: Timeline, watched: Timeline) -> Text {
-  when = if timeline.first_difference(old_one, watched) is some((second, place)) {
-    "first at {second} s, port {watched.start.end(place)}"
+pub fn difference_line(all_old: Timeline, mixed: Timeline) -> Text {
+  when = if timeline.first_difference(all_old, mixed) is some((second, place)) {
+    "first at {second} s, port {mixed.start.end(place)}"
   } else {
     "never"
   }

@@ -13,7 +13,7 @@ import ./trial
 // ones get none.
 fn watch_clock(
   edit simulator: Simulator,
-  edit watched: Timeline,
+  edit timeline: Timeline,
   from: Second,
   seconds: Size,
   decide: Decide,
@@ -21,28 +21,28 @@ fn watch_clock(
   var passed = 0
   while simulator.run_until(:visible_change, seconds - passed, decide) is some(more) {
     passed += more
-    watched.record(from + passed, :tick, simulator.snapshot())
+    timeline.record(from + passed, :tick, simulator.snapshot())
   }
 }
 
 // Leaves the simulator just as trial.play_step would.
 fn watch_step(edit simulator: Simulator, step: Step, decide: Decide) -> Timeline {
-  var watched = Timeline.new(simulator.snapshot()), now: Second = 0
+  var timeline = Timeline.new(simulator.snapshot()), now: Second = 0
   match step {
-    :power_on => watched.record(now, :power_on, watched.start)
+    :power_on => timeline.record(now, :power_on, timeline.start)
     :events(events) => for event in events {
       if event is :wait(seconds) {
-        watch_clock(edit simulator, edit watched, now, seconds, decide)
+        watch_clock(edit simulator, edit timeline, now, seconds, decide)
         now += seconds
       } else {
         frame = trial.play_event(edit simulator, event, decide)
-        watched.record(now, :event(event, frame), simulator.snapshot())
+        timeline.record(now, :event(event, frame), simulator.snapshot())
       }
     }
   }
 
-  watch_clock(edit simulator, edit watched, now, simulator.settling_limit(), decide)
-  watched
+  watch_clock(edit simulator, edit timeline, now, simulator.settling_limit(), decide)
+  timeline
 }
 
 // A network, after the first `played` steps of a scenario.
@@ -68,12 +68,12 @@ pub fn run(lesson: Scenario, mix: Mix, numbers: [Int], decide: Decide) -> Text {
   var text = "", playback = Playback.new(lesson, mix.replaced)
   var all_old: Playback? = if mix.replaced.is_empty() { none } else { Playback.new(lesson, []) }
   for number in Set.of(numbers).keys().sorted() {
-    watched = playback.watch(lesson.steps, number - 1, decide)
+    timeline = playback.watch(lesson.steps, number - 1, decide)
     text.add("\nStep {number} with {mix.name}, second by second:\n")
-    text.add(report.second_by_second(watched))
+    text.add(report.second_by_second(timeline))
     if edit all_old is some(old_playback) {
       old_timeline = old_playback.watch(lesson.steps, number - 1, decide)
-      text.add(report.difference_line(old_timeline, watched))
+      text.add(report.difference_line(old_timeline, timeline))
     }
   }
 
