@@ -5,11 +5,11 @@ part audit_proofs
 import ./election { SwitchId }
 import ./groups { Groups }
 import ./network { End, Network, Place, are_in_order, comes_before }
-import ./routes { are_grouped, is_among, is_forest, is_route, is_uncut, leads }
+import ./routes { are_grouped, is_forest, is_route, is_uncut }
 import ./shape { is_well_formed }
 import ./walks {
   Walk, are_cabled, are_linked, far_end, forwards, has_lowest_roots, has_no_loop, has_no_split,
-  is_forwarding_walk, is_one_way, is_sound_tree, is_walk,
+  is_forwarding_walk, is_sound_tree, is_walk,
 }
 
 pub type Fault =

@@ -1,4 +1,4 @@
-// The steps of first_fault's proof. `links` has the cables so far that forward.
+// The steps that prove the claims of `faults`. `links` has the cables so far that forward.
 part of audit
 
 // The list has the lower end of each uncut cable, once.

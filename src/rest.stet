@@ -1,6 +1,6 @@
 // What it is for a network to be at rest under the rules, and a check that one is.
 import ./election { Hello, SwitchId, obeys_rules }
-import ./network { End, Network, Place, Port, State, Switch }
+import ./network { End, Network, Port, State, Switch }
 import ./shape { has_port, port_at }
 
 // The port's cable has two ends, which agree on whether it's cut. The port holds just what the far

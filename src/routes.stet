@@ -3,7 +3,7 @@
 import ./groups { merged }
 import ./network { Network, Place }
 import ./shape { has_port, is_well_formed, port_at }
-import ./walks { Walk, far_end, is_one_way, is_walk, way_back }
+import ./walks { Walk, far_end, is_one_way, is_walk }
 
 pub spec fn is_among(network: Network, links: [Place], place: Place) -> Bool {
   links.has(place) or links.has(far_end(network, place))
