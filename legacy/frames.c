@@ -26,7 +26,15 @@ void frames_forget_addresses(struct sim *sim)
 static struct address **find_bucket(const struct address_table *table, int64_t computer)
 {
     const uint64_t scatter = UINT64_C(0x9e3779b97f4a7c15); /* 2^64 over the golden ratio */
-    size_t size = 2 * table->capacity, at = (((uint64_t)computer * scatter >> 32) * size) >> 32;
+    size_t size = 2 * table->capacity;
+
+    /* The hash is the product's top half, since its bottom half would be the same for identifiers
+     * that differ only in their high bits. */
+    uint64_t hash = ((uint64_t)computer * scatter) >> 32;
+
+    /* This scales the hash from below 2^32 to below the size. Unlike a remainder, it goes by the
+     * highest bits, which are the best mixed. */
+    size_t at = (hash * size) >> 32;
 
     while (table->buckets[at] != NULL && table->buckets[at]->computer != computer)
         at = (at + 1) % size;
@@ -46,29 +54,38 @@ static void add_address(struct address_table *table, struct address address)
     *find_bucket(table, address.computer) = &table->entries[table->count++];
 }
 
-/* Moves the addresses to a new table, in order, but for any that were learned on the dropped port. */
-static void rebuild(struct address_table *table, size_t capacity, const struct port *dropped)
+/* The buckets point at the entries, so they have to be made again whenever those move. */
+static void rehash(struct address_table *table)
 {
-    struct address_table old = *table;
     size_t i;
 
-    table->entries = sim_calloc(capacity, sizeof(struct address));
-    table->buckets = sim_calloc(2 * capacity, sizeof(struct address *));
-    table->capacity = capacity;
-    table->count = 0;
-    for (i = 0; i < old.count; i++)
-        if (old.entries[i].port != dropped)
-            add_address(table, old.entries[i]);
-    free(old.entries);
-    free(old.buckets);
+    free(table->buckets);
+    table->buckets = sim_calloc(2 * table->capacity, sizeof(struct address *));
+    for (i = 0; i < table->count; i++)
+        *find_bucket(table, table->entries[i].computer) = &table->entries[i];
+}
+
+static void grow(struct address_table *table)
+{
+    table->capacity = table->capacity ? 2 * table->capacity : 1;
+    table->entries = realloc(table->entries, table->capacity * sizeof(struct address));
+    if (table->entries == NULL)
+        abort();
+    rehash(table);
 }
 
 void frames_forget_port(struct port *port)
 {
     struct address_table *table = &port->owner->addresses;
+    size_t i, kept = 0;
 
-    if (table->count > 0)
-        rebuild(table, table->capacity, port);
+    for (i = 0; i < table->count; i++)
+        if (table->entries[i].port != port)
+            table->entries[kept++] = table->entries[i];
+    if (kept == table->count)
+        return;
+    table->count = kept;
+    rehash(table);
 }
 
 static void learn(struct sim *sim, struct port *p, int64_t computer)
@@ -81,7 +98,7 @@ static void learn(struct sim *sim, struct port *p, int64_t computer)
         return;
     }
     if (table->count == table->capacity)
-        rebuild(table, table->capacity ? 2 * table->capacity : 1, NULL);
+        grow(table);
     add_address(table, (struct address){ computer, p });
     sim->has_addresses = 1;
 }
