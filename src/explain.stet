@@ -43,6 +43,10 @@ fn cable_reason(switch: Switch, port_at: Size) -> Text {
   view = switch.ports[port_at].view
   hello = view.heard else return "it hears no hello, so no other port claims its cable"
   ruling = switch.by_the_rules()
+
+  // Hellos are ranked by an Offer's first four fields, in the same order. So these two are put in
+  // Offers, to be compared and worded as ways to the root are. They're compared as they'd be sent,
+  // without the cable's cost. Both get the same receiving port, so that it can't decide.
   port = view.number
   own = Offer { root: ruling.root, cost: ruling.cost, sender: switch.id, sender_port: port, port }
   far = Offer {
