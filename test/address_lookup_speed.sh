@@ -7,33 +7,55 @@ count=600
 frames=6000
 RANDOM=1
 
-# Each switch is cabled to the one at the position that $1 gives, and its identifier is a multiple of $2.
-# Switch 0 has no cable, so a frame for it is flooded everywhere.
+# Prints a tree of switches, each cabled to an earlier one. A switch's identifier is its position, from
+# 1 to $count, times the spacing. Switch 0 has no cable, so a frame for it is flooded everywhere.
 wiring() {
-  echo "switch 0 $(for ((at = 1; at <= count; at++)); do echo -n "$((at * $2)) "; done)"
-  for ((at = 2; at <= count; at++)); do echo "cable $((at * $2)):1 $((($1) * $2)):$at"; done
+  local shape=$1 spacing=$2 at parent
+  echo "switch 0 $(for ((at = 1; at <= count; at++)); do echo -n "$((at * spacing)) "; done)"
+  for ((at = 2; at <= count; at++)); do
+    case $shape in
+      chain) parent=$((at - 1)) ;;
+      binary_tree) parent=$((at / 2)) ;;
+      star) parent=1 ;;
+      random_tree) parent=$((1 + RANDOM % (at - 1))) ;;
+    esac
+    echo "cable $((at * spacing)):1 $((parent * spacing)):$at"
+  done
 }
 
-# Prints a line of frames. $1 and $2 give the positions of each one's ends.
+# Prints a line of frames.
 traffic() {
-  for ((at = 0; at < frames; at++)); do echo -n "send $((($1) * $3)) $((($2) * $3)), "; done
+  local pattern=$1 spacing=$2 at from to
+  for ((at = 0; at < frames; at++)); do
+    case $pattern in
+      one_floods) from=$count to=0 ;;
+      each_floods) from=$((1 + at % count)) to=0 ;;
+      random_pairs) from=$((1 + RANDOM % count)) to=$((1 + RANDOM % count)) ;;
+    esac
+    echo -n "send $((from * spacing)) $((to * spacing)), "
+  done
   echo "wait 0"
 }
 
-# These are a chain, a binary tree, a star and a random tree.
-for network in 'at - 1, 1' 'at / 2, 4294967296' '1, 1024' '1 + RANDOM % (at - 1), 15372286728091293'; do
-  parent=${network%, *} spacing=${network#*, }
-  wiring "$parent" "$spacing" > wiring
-  { cat wiring; traffic $count 0 "$spacing"; } > one.net
+expect_steady_speed() {
+  local shape=$1 spacing=$2 start limit pattern
+  wiring "$shape" "$spacing" > wiring
+  { cat wiring; traffic one_floods "$spacing"; } > one.net
   start=$SECONDS
   "$PROGRAM" one.net --new 0 > out
 
   # This allows for a busy machine, and for printing all the addresses.
   limit=$((15 * (SECONDS - start + 1)))
 
-  for ends in '1 + at % count, 0' '1 + RANDOM % count, 1 + RANDOM % count'; do
-    { cat wiring; traffic "${ends%, *}" "${ends#*, }" "$spacing"; } > many.net
+  for pattern in each_floods random_pairs; do
+    { cat wiring; traffic $pattern "$spacing"; } > many.net
     timeout $limit "$PROGRAM" many.net --new 0 > out ||
-      { echo "network ($network), frames ($ends): exit code $?, where 124 means over $limit s"; exit 1; }
+      { echo "$shape, $pattern: exit code $?, where 124 means over $limit s"; exit 1; }
   done
-done
+}
+
+# A poor hash would pile up multiples of 2^32 or 1024. The last spacing is the widest that fits.
+expect_steady_speed chain 1
+expect_steady_speed binary_tree 4294967296
+expect_steady_speed star 1024
+expect_steady_speed random_tree 15372286728091293
