@@ -15,13 +15,10 @@
 12. A scenario gives the same output and exit code whether its lines end with LF, CR LF or CR.
 
 ## Other rules
-- A loop or a split before a network has settled doesn't fail the run, and nor does a port that only differs then.
-- Two ports differ if their roles or their states do. A different cost alone, or a different time to settle, isn't a difference.
-- Switches are replaced from the lowest identifier up. The step-by-step story is always the old network's.
+- A split, or a port that differs, doesn't fail the run if it's over once the networks have settled. Nor does a different cost alone, or a different time to settle, count as a difference.
 - A hello's age counts from when its root sent it.
 - A step that's still changing after 6 times that age plus 4 times the forward delay is reported as never settling.
 - A hello that a cut or a restart clears isn't listed as too old. One that's replaced by a hello that arrives too old is.
-- A timeline that can't be written is like a report that can't be: the exit code is 2, or 141 for a closed pipe.
 - Both ends notice a cut at once. Cutting a cut cable, or repairing a whole one, does nothing.
 - A restart takes no time. The switch forgets everything, and both ends of its cables listen and learn again. Cut cables stay cut.
 - A cable may join two ports of one switch, and two switches may have several cables between them.

@@ -1,16 +1,90 @@
 # Classroom Switches Side by Side
 
-Switches elect a root and block their spare links, so that frames never go round a loop. This
-command shows that happening, in an older network simulator written in C. It keeps that simulator's
-cables and clock, and replaces its election with a new one, a switch at a time. It plays your cable
-cuts and restarts on the old, mixed and new networks, and checks that they all settle on the same
-links. If they don't, it explains the first port that differs.
+This command is for a networking class. It shows how switches elect a root and block their spare
+links, so that frames never go round a loop, and what they do when a cable is cut or a switch restarts.
 
-## Running it
+It's built on an older network simulator, written in C. An *old* switch uses that simulator's election,
+and a *new* one uses its replacement, written in Stet. A *mix* is your network with some or all of its
+switches new. The command plays the same events on the all-old network and on mixes, and checks that
+they all end up using the same links. If they don't, it explains the first port that differs.
 
-Build it with `stet build`, which needs a C compiler. Keep tmp/main.foreign beside tmp/main.
+## A first run
 
-    tmp/main examples/campus.net                   # replace one more switch at a time
+A *scenario* is a text file that describes a network and what happens to it. This one is
+examples/triangle.net:
+
+    switch 1 2 3
+    cable 1:1 2:1 cost 4
+    cable 1:2 3:1 cost 4
+    cable 2:2 3:2 cost 4
+
+    cut 1:1
+    repair 1:1
+    send 2 3
+
+It joins three switches in a triangle. `1:2` means port 2 of switch 1, and switches prefer the path
+whose cables cost least. Then it cuts the cable at port 1:1, repairs it, and sends a frame from the
+computer on switch 2 to the one on switch 3.
+
+Build the command, which needs a C compiler, and run it:
+
+    stet build
+    tmp/main examples/triangle.net
+
+It prints this report:
+
+    Step 1, power on: settled after 31 s
+      root 1: 1 2 3
+      forwarding: 1:1-2:1 1:2-3:1
+      blocked: 3:2
+    Step 2, cut 1:1: settled after 32 s
+      root 1: 1 2 3
+      forwarding: 1:2-3:1 2:2-3:2
+      cut: 1:1-2:1
+    Step 3, repair 1:1: settled after 31 s
+      root 1: 1 2 3
+      forwarding: 1:1-2:1 1:2-3:1
+      blocked: 3:2
+    Step 4, send 2 3: already settled
+      the same tree
+      the frame from 2 to 3 arrived; its copies crossed 3 cables
+      switch 1 has learned 2 on port 1
+      switch 3 has learned 2 on port 1
+
+    With all old: a sound tree after every step
+    With 1 new: the same ports as the old; a sound tree after every step
+    With 1 to 2 new: the same ports as the old; a sound tree after every step
+    With all new: the same ports as the old; a sound tree after every step
+
+    Old, mixed and new networks all settle on the same links.
+
+### Reading the report
+
+The first part tells what the all-old network did. Step 1 turns it on, and each line of events is
+another step. After each, the network is left to run until it has *settled*, which is when a simulated
+second passes in which nothing changes. The indented lines show how the step ended.
+
+- `root 1: 1 2 3` says that all three switches take switch 1 as their root.
+- `forwarding` lists the links that carry frames, `blocked` the ports that hold a spare link back, and
+  `cut` the cut cables. In step 2, the spare link 2:2-3:2 takes over from the one that was cut.
+  `the same tree` means that all of that is as it was after the step before.
+- A frame's line says whether it arrived. No switch knew where computer 3 was, so copies went out along
+  all three cables, and the blocked port dropped one. The lines after it say which port each switch has
+  learned to use for a computer.
+
+Each `With` line then judges one network. Switches are replaced from the lowest identifier up, so
+`1 to 2 new` is the mix in which only switch 3 is still old.
+
+- *A sound tree* means that the forwarding links have no loop, that they join every two switches that
+  uncut cables join, and that each connected part's root is its lowest switch.
+- *The same ports as the old* means that after every step, each port had the same role and state as in
+  the all-old network. "The protocol" below explains those.
+
+The last line is the verdict.
+
+## Other ways to run it
+
+    tmp/main examples/campus.net                   # play a longer scenario
     tmp/main examples/square.net --new 2 --new 4   # try just this mix, and all new
     tmp/main examples/square.net --watch 3         # then show step 3 second by second
     tmp/main examples/square.net --mistake skip-tie-breaks
@@ -33,9 +107,11 @@ A mistake can hide in a mix that wasn't tried, so a run that passes with one end
     The networks that were tried all settle on the same links.
     The mistake may still show with other switches new, or on other cables.
 
-It exits with 0 if all the networks that it tried agree, with 1 if one differs, isn't a sound tree or
-doesn't come to rest, and with 2 if it can't read the scenario or an option, or can't write its report.
-A closed pipe, as with `| head`, ends it quietly with 141. With no file, it reads standard input.
+The command exits with 0 if all the networks that it tried agree, and with 1 if one differs or fails a
+check (see "Checked on every run"). It exits with 2 if it can't read the scenario or an option, or can't
+write its report or a timeline. A closed pipe, as with `| head`, ends it quietly with 141.
+
+With no file, it reads standard input. If you move tmp/main, keep tmp/main.foreign beside it.
 
 A few steps on 200 switches take about 4 seconds, and on 450 about half a minute, even if every computer
 sends a frame. For more, use `--new`.
@@ -51,8 +127,7 @@ sends a frame. For more, use `--new`.
     cut 2:2                  # Either end names the cable.
     repair 2:2, wait 5, restart 1
 
-Step 1 turns the network on. Each line of events is another step, after which the network is left to
-settle. Events on one line happen together, unless `wait` puts some seconds between them.
+Each line of events is one step. Its events happen together, unless `wait` puts some seconds between them.
 
 The time that the report gives for a step counts from the end of its last event, unlike a timeline's
 clock, and includes waiting for stale hellos to age out. So `cut 1:1, wait 60` can change the tree and
@@ -84,8 +159,8 @@ such loops rarer, but doesn't rule them out, even in a small network (see "The p
 ## Watching a step
 
 `--watch STEP`, which may be repeated, adds a timeline of that step after the report. It shows the
-mix that `--new` chooses, or else all new if there's a `--mistake`, or else all old. Here, repairing
-a cable in a triangle cuts computers off for 28 seconds:
+mix that `--new` chooses, or else all new if there's a `--mistake`, or else all old. With
+`tmp/main examples/triangle.net --watch 3`, you can see that the repair cuts a computer off for 28 seconds:
 
     Step 3 with all old, second by second:
       0 s, repair 1:1
@@ -136,8 +211,13 @@ cost to get there. A port keeps the last hello that it heard, until that's too o
 3. Any other port is **blocked** if the hello that it hears beats the one that it would send, by root,
    cost, sending switch and then sending port. Otherwise it's **designated**.
 
-A root or designated port listens for the forward delay, which is usually 15 seconds, learns for as
-long, and then forwards. A network has settled when a second passes in which nothing changes.
+Those are a port's *roles*, along with `down` if its cable is cut. A port also has a *state*. A root or
+designated port is `listening` for the forward delay, which is usually 15 seconds, `learning` for as
+long, and then `forwarding`. Any other port is `blocking`.
+
+A network is *at rest* if every switch follows the three rules, every port holds just the hello that its
+far end is sending, and the ports have finished waiting. That's more than having settled: switches that
+make a mistake can stop changing without being at rest.
 
 A network may loop while it settles, even a small one with the usual timers, and no size is safe. When
 a root is lost, its old hellos can go on round a ring, so the ring's blocked port takes itself to be
@@ -155,16 +235,12 @@ connected or not, since hellos then last longer. A loop while settling doesn't f
 
 ## What's proved, and what isn't
 
-A *sound tree* means that the forwarding links have no loop, that they join every two switches that
-uncut cables join, and that each connected part's root is its lowest switch. A network is *at rest*
-if every switch follows the three rules, every port holds just the hello that its far end is sending,
-and the ports have finished waiting. A *mix* is the same network with some or all of its switches new.
-A *snapshot* is the C simulator's account of a network at one moment.
+A *snapshot* is the C simulator's account of a network at one moment. The proofs take the snapshots on
+trust. They cover what the command works out from them, and not the words that it prints. Only the one
+about the new election rules out a crash.
 
-The proofs take the snapshots on trust. They cover what the command works out from them, and not the
-words that it prints. Only the one about the new election rules out a crash.
+### Proved
 
-**Proved**
 - The new election follows the three rules, whatever a switch has heard, and never crashes.
 - A network at rest is a sound tree, whatever its size or shape.
 - Two networks at rest, with the same switches, cables and cuts, have the same roots, costs, roles,
@@ -186,37 +262,30 @@ words that it prints. Only the one about the new election rules out a crash.
 - A second is in a `split` or `loop` span exactly when the latest snapshot by the end of that second
   was split or had a loop.
 
-**Checked on every run,** after each step of each network
+### Checked on every run
+
+The command checks each network after each step.
+
 - It stopped changing in time, on a sound tree.
 - It's at rest. With `--mistake`, that's only asked of the old network.
 - Its snapshot is in order of identifiers and port numbers, and each cable has two ends that agree on
   whether it's cut. If not, the simulator has a bug, and the command crashes.
 
-**Only tested**
-- All of the C, including its election, the aging of hellos, frames and learned addresses, and that
-  its snapshots are true. Generated networks are sent frames in each second after losing a root, and
-  once they settle, every learned address has to lead to its computer. What switches learn and forget,
-  and in what order, is compared with a model.
-- That frames stay quick as switches learn addresses. Scripts time them on several shapes of network,
-  including one from every computer on a grid of 441.
-- That networks always do come to rest. Generated ones are cut, repaired and restarted, and compared
-  with a model. They include the dearest cables, the highest identifiers, and meshes of up to 200
-  switches that lose one root after another. A script has a grid of 900 lose its root.
-- That old and new switches keep to the timers, even after a restart. Generated networks with any
-  timers have to come to rest as the model does, and no port may start forwarding until it has listened
-  for the whole delay and then learned for as long.
-- Reading a scenario, with its timers and any line endings, playing its events and choosing the other mixes.
-- That the switches which a mix lists are really given the new election.
-- That the report is the same, byte for byte, with and without `--watch`.
-- That a timeline has a snapshot of every moment in which something changes, at the right second, and
-  ends on the network that the report judged. Also which network and steps are watched, which hellos
-  are too old, and when a mix first differs from the old. Generated scenarios' timelines are compared
-  with those of a model that keeps every second.
-- That the report only says that networks agree if they do. On generated networks of four switches,
-  with any mistake, each such line is compared with every mix that it speaks for.
-- That the reasons given for a port's role are true. They're tried on every port of generated mixes.
-- The mistakes, and the words of the report, the explanation and the timelines. That includes which link
-  or switch a fault names, that the explanation is printed, and that the report agrees with the exit code.
+### Only tested
+
+These are tried on examples and on generated networks, often against a slow, plain model.
+
+- **All of the C** is only tested. That takes in the old election, the timers, frames and learned
+  addresses, and whether the snapshots are true.
+- **Networks always come to rest** in the tests, but nothing proves that they must.
+- **Reading and playing a scenario** is only tested, and so are choosing the mixes other than all new,
+  and giving their switches the new election or a mistake.
+- **What goes into a timeline** is only tested: the network and steps that it shows, that it catches every
+  change at the right second and ends where the report did, which hellos are too old, and when a mix
+  first differs from the old.
+- **The printed words** are only tested. That includes whether the reasons and faults that they give are
+  true, whether they agree with the exit code, and that `--watch` leaves the report's words alone.
+- **Speed** is only tested, by scripts that play large networks and many frames.
 
 ## Where things are
 
@@ -226,4 +295,10 @@ words that it prints. Only the one about the new election rules out a crash.
 - src/walks.stet defines a sound tree, and src/audit.stet checks for one. src/rest.stet defines and
   checks being at rest, and src/spanning_tree.stet and src/agreement.stet prove what follows from it.
 - src/watch.stet plays the watched steps again, and src/timeline.stet records them.
-- NOTES.md has the decisions that the spec left open.
+- Each module's tests are beside it. Those of the whole command are split by subject into
+  `src/main*.tests`, and those of the C into `src/simulator*.tests`. They take their networks from
+  samples.tests and helpers.tests, and their generated events from drawn_events.tests. The scripts in
+  test/ run the built command.
+- NOTES.md has the rules that must always hold, and the smaller ones that this page leaves out.
+
+To check a change, run `stet prove --thorough`, and then `stet test --thorough --scripts`.

@@ -4,6 +4,8 @@ import server/scenarios { CommandResult, run_command }
 import ./samples { hanging_triangle }
 
 const square_file: [u8] = embed "../examples/square.net"
+const triangle_file: [u8] = embed "../examples/triangle.net"
+const readme: [u8] = embed "../README.md"
 
 // The machine has one file, square.net.
 pub fn with_tool(scene: fn()) {
@@ -53,6 +55,20 @@ const one_at_a_time = """
 test "the command tells the old network's story, and replaces one switch at a time" with scenarios {
   with_tool(() => {
     expect run_command("square.net") == CommandResult { stdout: square_story + one_at_a_time }
+  })
+}
+
+fn as_markdown_block(text: Str) -> Text {
+  lines = text.lines().map(line => if line.is_empty() { "\n" } else { "    {line}\n" })
+  "\n\n{lines.join("")}\n"
+}
+
+test "README.md shows its first scenario and the whole report, just as they are" with scenarios {
+  with_tool(() => {
+    input = triangle_file.utf8_lossy()
+    result = run_command("", input: input)
+    expect readme.contains(as_markdown_block(input))
+    expect result.exit_code == 0 and readme.contains(as_markdown_block(result.stdout))
   })
 }
 
