@@ -17,7 +17,7 @@
 ## Other rules
 - A split, or a port that differs, doesn't fail the run if it's over once the networks have settled. Nor does a different cost alone, or a different time to settle, count as a difference.
 - A hello's age counts from when its root sent it.
-- A step that's still changing after 6 times that age plus 4 times the forward delay is reported as never settling.
+- A step that's still changing after 6 times as long as a hello lasts, plus 4 times the forward delay, is reported as never settling.
 - A hello that a cut or a restart clears isn't listed as too old. One that's replaced by a hello that arrives too old is.
 - Both ends notice a cut at once. Cutting a cut cable, or repairing a whole one, does nothing.
 - A restart takes no time. The switch forgets everything, and both ends of its cables listen and learn again. Cut cables stay cut.

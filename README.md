@@ -277,7 +277,7 @@ These are tried on examples and on generated networks, often against a slow, pla
 
 - **All of the C** is only tested. That takes in the old election, the timers, frames and learned
   addresses, and whether the snapshots are true.
-- **Networks always come to rest** in the tests, but nothing proves that they must.
+- **Coming to rest** is only tested. Nothing proves that a network with no mistake always gets there.
 - **Reading and playing a scenario** is only tested, and so are choosing the mixes other than all new,
   and giving their switches the new election or a mistake.
 - **What goes into a timeline** is only tested: the network and steps that it shows, that it catches every
